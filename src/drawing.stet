@@ -1,0 +1,54 @@
+// Draws a train from the side. Each carriage points the way it faces, and has its place below it.
+//
+//      ___   ___   ___
+//     | 3 >-< 1 |-| 2 >
+//     _o_o___o_o___o_o_
+//           \=========/
+//      (1)   (2)   (3)
+import ./train { Spin, Train }
+
+const page_width = 80
+
+// Draws the train in as many rows as it takes, with a turntable under the spin if there is one.
+pub fn draw(train: Train, spin: Spin? = none) -> Text {
+  digits = "{train.size()}".size
+  per_row = page_width / (digits + 5)
+  var rows = List<Text>()
+  for start in 0..train.size() by per_row {
+    rows.push(draw_row(train, start, min(start + per_row, train.size()), digits, spin))
+  }
+
+  rows.join("\n")
+}
+
+fn draw_row(train: Train, start: Int, end: Int, digits: Int, spin: Spin?) -> Text {
+  var roofs = "", bodies = "", rails = "", turntable = "", places = ""
+  for at in start..end {
+    carriage = train.carriages[at]
+    number = "{carriage.abs()}".pad_start(digits)
+    roofs.add(" {"_".repeat(digits + 2)}  ")
+    bodies.add(if carriage > 0 { "| {number} >" } else { "< {number} |" })
+    rails.add("_o{"_".repeat(digits)}o_")
+    turntable.add(turntable_under(at, digits, spin))
+    places.add("({at + 1})".pad_start(digits + 3) + "  ")
+
+    if at + 1 < train.size() {
+      bodies.push('-')
+      rails.push('_')
+    }
+  }
+
+  lines = [roofs, bodies, rails, turntable, places].filter(line => not line.is_blank())
+  lines.map(line => "{line.trim_end()}\n").join("")
+}
+
+// Returns what's below one carriage and the coupling after it.
+fn turntable_under(at: Int, digits: Int, spin: Spin?) -> Text {
+  if spin is some(stretch) and stretch.start <= at < stretch.end {
+    left = if at == stretch.start { "\\" } else { "=" }
+    right = if at + 1 == stretch.end { "/ " } else { "==" }
+    left + "=".repeat(digits + 2) + right
+  } else {
+    " ".repeat(digits + 5)
+  }
+}
