@@ -1,0 +1,53 @@
+// A slow model of the breakpoint graph that follows the published definitions word for word. It
+// calls nothing of the program's.
+
+// Writes +x as 2x - 1, 2x and -x as 2x, 2x - 1, between 0 and 2n + 1.
+fn doubled(row: [i32]) -> List<Int> {
+  var labels: List<Int> = [0]
+  for carriage in row {
+    x = Int(carriage)
+    labels.extend(if x > 0 { [2 * x - 1, 2 * x] } else { [-2 * x, -2 * x - 1] })
+  }
+
+  labels + [2 * row.size + 1]
+}
+
+// The positions of the labels 2k and 2k + 1, which the papers call a gray edge.
+data Edge { left: Int, right: Int }
+
+fn gray_edges(row: [i32]) -> List<Edge> {
+  labels = doubled(row)
+  List.filled_by(row.size + 1, k => {
+    a = labels.find(2 * k) else panic("a label is missing")
+    b = labels.find(2 * k + 1) else panic("a label is missing")
+    Edge { left: min(a, b), right: max(a, b) }
+  })
+}
+
+// Groups the edges that are linked, directly or through others.
+fn connected(edges: [Edge], are_linked: fn(Edge, Edge) -> Bool) -> List<List<Edge>> {
+  var groups = List<List<Edge>>()
+  for edge in edges {
+    var joined: List<Edge> = [edge], others = List<List<Edge>>()
+    for group in groups {
+      if group.any(other => are_linked(edge, other)) {
+        joined.extend(group)
+      } else {
+        others.push(group)
+      }
+    }
+
+    groups = others + [joined]
+  }
+
+  groups
+}
+
+// A black edge joins the positions 2i and 2i + 1.
+fn share_black_edge(a: Edge, b: Edge) -> Bool {
+  [a.left, a.right].any(p => [b.left, b.right].any(q => p / 2 == q / 2))
+}
+
+pub fn cycle_count(row: [i32]) -> Int {
+  connected(gray_edges(row), (a, b) => share_black_edge(a, b)).size
+}
