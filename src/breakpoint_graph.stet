@@ -8,19 +8,28 @@
 //
 // An arc is oriented if its points are on the same side of their gaps. Spinning what's between
 // those gaps then brings the points together, and splits their cycle in two.
+import ./hurdles { Cycle, Hurdle }
 import ./train { Train }
 
 pub type Graph {
   partners: List<u32>,  // For each point, this has the other end of its arc.
   pub readonly cycle_count: Int,
+  pub readonly hurdles: List<Hurdle>,
 }
-
-type Cycle { first_gap: u32, last_gap: u32, is_oriented: Bool }
 
 pub fn Graph.new(train: Train) -> Graph {
   partners = join_arcs(train)
-  (cycles, _) = find_cycles(partners)
-  Graph { partners, cycle_count: cycles.size }
+  (cycles, cycle_of) = find_cycles(partners)
+  Graph { partners, cycle_count: cycles.size, hurdles: hurdles.find(cycles, cycle_of) }
+}
+
+// The fewest spins that sort the train, by Hannenhalli and Pevzner's theorem.
+pub fn Graph.minimum(self) -> Int {
+  @gap_count() - @cycle_count + @hurdles.size + Int(@is_fortress())
+}
+
+pub fn Graph.is_fortress(self) -> Bool {
+  @hurdles.size % 2 == 1 and @hurdles.all(hurdle => hurdle.is_super)
 }
 
 pub fn Graph.gap_count(self) -> Int { @partners.size / 2 }

@@ -51,3 +51,38 @@ fn share_black_edge(a: Edge, b: Edge) -> Bool {
 pub fn cycle_count(row: [i32]) -> Int {
   connected(gray_edges(row), (a, b) => share_black_edge(a, b)).size
 }
+
+fn Edge.crosses(self, other: Edge) -> Bool {
+  @left < other.left < @right < other.right or other.left < @left < other.right < @right
+}
+
+fn Edge.contains(self, component: [Edge]) -> Bool {
+  component.all(edge => @left < edge.left and edge.right < @right)
+}
+
+// The components of the overlap graph that have no oriented edge, apart from lone edges.
+fn unoriented_components(row: [i32]) -> List<List<Edge>> {
+  connected(gray_edges(row), (a, b) => a.crosses(b))
+    .filter(edges => edges.size > 1 and edges.all(edge => (edge.right - edge.left) % 2 == 1))
+}
+
+// A hurdle is an unoriented component that doesn't separate two others.
+fn is_hurdle(component: [Edge], unoriented: [List<Edge>]) -> Bool {
+  others = unoriented.filter(other => other != component)
+  not component.any(edge => {
+    others.any(other => edge.contains(other)) and others.any(other => not edge.contains(other))
+  })
+}
+
+// A superhurdle is a hurdle whose removal turns a nonhurdle into a hurdle.
+fn is_superhurdle(hurdle: [Edge], unoriented: [List<Edge>]) -> Bool {
+  others = unoriented.filter(other => other != hurdle)
+  others.any(other => not is_hurdle(other, unoriented) and is_hurdle(other, others))
+}
+
+// Returns the number of hurdles, and how many of them are superhurdles.
+pub fn hurdle_counts(row: [i32]) -> (Int, Int) {
+  unoriented = unoriented_components(row)
+  hurdles = unoriented.filter(component => is_hurdle(component, unoriented))
+  (hurdles.size, hurdles.count(hurdle => is_superhurdle(hurdle, unoriented)))
+}
