@@ -1,4 +1,5 @@
-import ./samples { nested_train, random_train, train_of }
+import ./samples { handmade, nested_train, random_train, train_of }
+import ./search
 import ./textbook
 
 type ShortSize = Int where 1 <= it <= 30
@@ -44,4 +45,38 @@ test "the hurdles of a nested train are the textbook's" (seed: Int, block_count:
 
 test "Hannenhalli and Pevzner's cabbage becomes a turnip in three spins" {
   expect Graph(train_of([1, -5, 4, -3, 2])).minimum() == 3
+}
+
+test "the minimum agrees with exhaustive search on every train of up to 6 carriages" {
+  (size, train_count) = each((1, 2), (2, 8), (3, 48), (4, 384), (5, 3840), (6, 46_080))
+  fewest = search.fewest_spins(size)
+  expect fewest.size == train_count
+  for row, spins in fewest { expect Graph(train_of(row)).minimum() == spins }
+}
+
+test "handmade fortresses cost one more spin, and near misses don't" {
+  for example in handmade() {
+    graph = Graph(example.train)
+    expect graph.is_fortress() == example.is_fortress
+    expect graph.minimum() == example.minimum
+  }
+}
+
+// A count that's 0 only for the sorted train, and has this property on every train, is the true
+// minimum. That can be tried on trains that are too long to search.
+fn is_one_more_than_best_neighbor(train: Train) -> Bool {
+  minimum = Graph(train).minimum()
+  if train.is_sorted() { return minimum == 0 }
+  search.neighbors(train.carriages).map(row => Graph(train_of(row)).minimum()).min() == minimum - 1
+}
+
+test "the best spin of a handmade train lowers its minimum by exactly one" {
+  for example in handmade() { expect is_one_more_than_best_neighbor(example.train) }
+}
+
+test "the best spin of a nested train lowers its minimum by exactly one" (
+  seed: Int,
+  block_count: BlockCount,
+) {
+  expect is_one_more_than_best_neighbor(nested_train(seed, block_count))
 }

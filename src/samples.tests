@@ -34,3 +34,67 @@ pub fn nested_train(seed: Int, block_count: Size) -> Train {
 
   train_of(row.map(x => Carriage(x)))
 }
+
+// The fortresses and near misses below are made by hand from this tower. Its 4 3 is a hurdle, and
+// the rest is a stuck component that protects it. With the gaps at its ends, it has 6 gaps in 2
+// cycles.
+pub const tower: List<i32> = [2, 4, 3, 5, 1]
+
+// A hurdle that nothing protects, with 3 gaps in 1 cycle.
+pub const plain_hurdle: List<i32> = [2, 1]
+
+// A hurdle inside two components, with 9 gaps in 3 cycles.
+pub const tall_tower: List<i32> = [2, 4, 6, 5, 7, 3, 8, 1]
+
+// Three towers side by side, which is as short as a fortress can be.
+pub const smallest_fortress: List<i32> = [2, 4, 3, 5, 1, 6, 8, 10, 9, 11, 7, 12, 14, 16, 15, 17, 13]
+
+// Renumbers the parts to follow each other, and puts a carriage that's already in place between
+// each two, so that their components stay apart.
+pub fn side_by_side(parts: [List<i32>]) -> Train {
+  var row = List<i32>()
+  for part in parts {
+    if not row.is_empty() { row.push(i32(row.size + 1)) }
+    offset = i32(row.size)
+    row.extend(part.map(x => if x < 0 { x - offset } else { x + offset }))
+  }
+
+  train_of(row)
+}
+
+// Each minimum is worked out by hand, as gaps - cycles + hurdles + 1 for a fortress.
+pub data Handmade { train: Train, minimum: Int, is_fortress: Bool }
+
+pub fn handmade() -> List<Handmade> {
+  // Here the third tower is inside out: its hurdle surrounds the other two.
+  inside_out = train_of([2, 4, 6, 8, 7, 9, 5, 10, 12, 14, 13, 15, 11, 16, 3, 17, 1])
+
+  // Here one component protects two hurdles, so neither is a superhurdle.
+  shared_wall: List<i32> = [2, 4, 3, 5, 7, 6, 8, 1]
+
+  // Here a tower has been spun whole, inside an oriented component.
+  spun_tower: List<i32> = [-7, -2, -6, -4, -5, -3, -1]
+
+  [
+    Handmade { train: train_of(smallest_fortress), minimum: 18 - 6 + 3 + 1, is_fortress: true },
+    Handmade { train: inside_out, minimum: 18 - 6 + 3 + 1, is_fortress: true },
+    fortress([tower, tall_tower, tower], 21 - 7 + 3 + 1),
+    fortress([tower, [-1], tower, tower], 20 - 7 + 3 + 1),
+    fortress([tower, tower, spun_tower], 20 - 7 + 3 + 1),
+    fortress([tower, tower, tower, tower, tower], 30 - 10 + 5 + 1),
+    fortress([tower, tower, tower, tower, tower, tower, tower], 42 - 14 + 7 + 1),
+    near_miss([tower, tower], 12 - 4 + 2),
+    near_miss([tower, tower, tower, tower], 24 - 8 + 4),
+    near_miss([tower, plain_hurdle, tower], 15 - 5 + 3),
+    near_miss([tower, tower, plain_hurdle, tower], 21 - 7 + 4),
+    near_miss([tower, shared_wall], 15 - 5 + 3),
+  ]
+}
+
+fn fortress(parts: [List<i32>], minimum: Int) -> Handmade {
+  Handmade { train: side_by_side(parts), minimum, is_fortress: true }
+}
+
+fn near_miss(parts: [List<i32>], minimum: Int) -> Handmade {
+  Handmade { train: side_by_side(parts), minimum, is_fortress: false }
+}
