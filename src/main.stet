@@ -2,6 +2,7 @@
 import cli
 import io
 import system
+import ./breakpoint_graph { Graph }
 import ./drawing
 import ./messages
 import ./notation { Mistake }
@@ -12,7 +13,12 @@ import ./train { Refusal, Train }
 // Write a train as 3 -1 2, with a minus on each carriage that faces backward.
 // If you give no carriages, they're read from standard input.
 type Command =
-  | show(carriages: List<Text>)  // draw a train
+  | show(carriages: List<Text>)                     // draw a train
+  | minimum(carriages: List<Text>, MinimumOptions)  // print the fewest spins that sort it
+
+data MinimumOptions {
+  explain: Bool,  // show the cycles, hurdles and fortress behind the number
+}
 
 Command is cli.Cli
 
@@ -33,6 +39,10 @@ fn read_train(carriages: [Text]) -> Train {
 fn run(command: Command) -> u8 {
   match command {
     :show(carriages) => print(drawing.draw(read_train(carriages)))
+    :minimum(carriages, options) => {
+      graph = Graph(read_train(carriages))
+      print(if options.explain { messages.explanation(graph) } else { "{graph.minimum()}\n" })
+    }
   }
 
   0

@@ -16,8 +16,23 @@ test "show draws a train from its arguments or from standard input" with scenari
   })
 }
 
+test "minimum prints a number, or the sum behind it" with scenarios {
+  with_tool(() => {
+    expect run_command("minimum 1 2 3") == CommandResult { stdout: "0\n" }
+    expect run_command("minimum 2 1") == CommandResult { stdout: "3\n" }
+    fortress = "2 4 3 5 1 6 8 10 9 11 7 12 14 16 15 17 13"
+    expect run_command("minimum --explain {fortress}").stdout.lines() == [
+      "  18  gaps, counting both ends",
+      "-  6  cycles",
+      "+  3  hurdles",
+      "+  1  fortress",
+      "= 16  fewest spins",
+    ]
+  })
+}
+
 test "every command refuses a train that's incomplete or misspelled" with scenarios {
-  command = "show"
+  command = each("show", "minimum")
   with_tool(() => {
     expect run_command("{command} 1 -3 3") == refused("carriage 3 is repeated")
     expect run_command("{command} 1 4 -2") == refused("carriage 3 is missing")

@@ -1,4 +1,5 @@
 // What the program says to the player.
+import ./breakpoint_graph { Graph }
 import ./notation { Mistake }
 import ./train { Refusal }
 
@@ -17,4 +18,18 @@ pub fn mistake(reason: Mistake) -> Text {
     :not_a_spin(word) => "'{word}' isn't a spin: write its first and last place, as in 2-4"
     :off_the_train(word, size) => "the spin {word} is off the train, whose places are 1 to {size}"
   }
+}
+
+// Shows the sum that gives the minimum.
+pub fn explanation(graph: Graph) -> Text {
+  terms = [
+    (" ", graph.gap_count(), "gaps, counting both ends"),
+    ("-", graph.cycle_count, "cycles"),
+    ("+", graph.hurdles.size, "hurdles"),
+    ("+", Int(graph.is_fortress()), "fortress"),
+    ("=", graph.minimum(), "fewest spins"),
+  ]
+
+  width = "{graph.gap_count()}".size
+  terms.map(((sign, count, name)) => "{sign} {"{count}".pad_start(width)}  {name}\n").join("")
 }
