@@ -9,7 +9,7 @@
 // An arc is oriented if its points are on the same side of their gaps. Spinning what's between
 // those gaps then brings the points together, and splits their cycle in two.
 import ./hurdles { Cycle, Hurdle }
-import ./train { Train }
+import ./train { Spin, Train }
 
 pub type Graph {
   partners: List<u32>,  // For each point, this has the other end of its arc.
@@ -36,7 +36,16 @@ pub fn Graph.gap_count(self) -> Int { @partners.size / 2 }
 
 pub fn Graph.partner(self, point: Int) -> Int { @partners[point] }
 
-pub fn gap_of(point: Int) -> Int { point >> 1 }
+// The spin that breaks the gaps at both ends of this point's arc, which can't be the same gap.
+pub fn Graph.spin_of(self, point: Int) -> Spin {
+  spin_between(gap_of(point), gap_of(@partner(point)))
+}
+
+pub fn spin_between(gap: Int, other_gap: Int) -> Spin {
+  Spin { start: min(gap, other_gap), end: max(gap, other_gap) }
+}
+
+fn gap_of(point: Int) -> Int { point >> 1 }
 
 pub fn is_oriented(point: Int, partner: Int) -> Bool { (point ^ partner) & 1 == 0 }
 
