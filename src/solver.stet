@@ -1,0 +1,56 @@
+// Sorts a train by picking, again and again, a spin that lowers its minimum by one.
+//
+// The theory behind the choice isn't proved here, so each spin is checked before it's given out.
+import ./breakpoint_graph { Graph, spin_between }
+import ./oriented
+import ./train { Spin, Train, is_in_order, replayed }
+
+pub fn minimum(train: Train) -> Int { Graph(train).minimum() }
+
+// Returns the first spin of a shortest solution, or none if the train is sorted.
+pub fn hint(train: Train) -> Spin? {
+  claim (result is none) == is_in_order(train.row())
+  claim if result is some(spin) { minimum(train.after([spin])) == minimum(train) - 1 }
+
+  if train.is_sorted() { return none }
+  spin = choose_spin(Graph(train))
+  if minimum(train.after([spin])) != minimum(train) - 1 { panic("the hint would waste a spin") }
+  spin
+}
+
+pub fn solve(train: Train) -> List<Spin> {
+  claim is_in_order(replayed(train.row(), result))
+  claim result.size == minimum(train)
+
+  var current = train, graph = Graph(train), spins = List<Spin>()
+  total = graph.minimum()
+  while spins.size < total {
+    invariant spins.size <= total and current.row() == replayed(train.row(), spins)
+
+    spin = choose_spin(graph)
+    current.spin(spin)
+    spins.push(spin)
+    graph = Graph(current)
+    if graph.minimum() != total - spins.size { panic("the solution would waste a spin") }
+  }
+
+  if not current.is_sorted() or spins.size != total { panic("the solution doesn't sort the train") }
+  spins
+}
+
+// The hurdles go first. A spin inside one cuts it, and a spin between two merges both away at the
+// cost of a cycle. Cutting only from an odd number leaves an even one, which can't be a fortress.
+fn choose_spin(graph: Graph) -> Spin {
+  hurdles = graph.hurdles
+  if hurdles.is_empty() {
+    return oriented.best_spin(graph) else panic("an unsorted train has a hurdle or an oriented arc")
+  }
+
+  if hurdles.size % 2 == 1 and hurdles.first_where(hurdle => not hurdle.is_super) is some(simple) {
+    return graph.spin_of(2 * simple.gap)
+  }
+
+  // Merging two neighbors could turn what's around them into a new hurdle, so take opposite ones.
+  // In a fortress of three that can't be avoided, which is why it costs one more spin.
+  spin_between(hurdles[0].gap, hurdles[hurdles.size / 2].gap)
+}

@@ -1,0 +1,46 @@
+import ./samples { handmade, nested_train, random_train, train_of }
+import ./search
+
+type ShortSize = Int where 1 <= it <= 60
+type BlockCount = Int where 0 <= it <= 30
+
+fn sorts_in(train: Train, spin_count: Int) -> Bool {
+  spins = solve(train)
+  spins.size == spin_count and train.after(spins).is_sorted()
+}
+
+test "every train of up to 5 carriages is solved as briefly as exhaustive search can" {
+  for row, spins in search.fewest_spins(each(1..=5)) { expect sorts_in(train_of(row), spins) }
+}
+
+test "every hint for up to 5 carriages leads one spin closer, by exhaustive search" {
+  fewest = search.fewest_spins(each(1..=5))
+  for row, spins in fewest {
+    train = train_of(row)
+    match hint(train) {
+      some(spin) => expect fewest.get(train.after([spin]).carriages) == spins - 1
+      none => expect spins == 0
+    }
+  }
+}
+
+test "handmade fortresses and near misses are solved in the spins worked out by hand" {
+  for example in handmade() { expect sorts_in(example.train, example.minimum) }
+}
+
+test "a shuffled train is solved" (seed: Int, size: ShortSize, mostly_forward: Bool) {
+  train = random_train(seed, size, if mostly_forward { 0.05 } else { 0.5 })
+  expect sorts_in(train, minimum(train))
+}
+
+test "a nested train is solved" (seed: Int, block_count: BlockCount) {
+  train = nested_train(seed, block_count)
+  expect sorts_in(train, minimum(train))
+}
+
+test "nested trains include fortresses, which are solved too" {
+  trains = List.filled_by(3000, seed => nested_train(seed, 6 + seed % 8))
+  fortresses = trains.filter(train => Graph(train).is_fortress())
+  expect fortresses.size >= 20
+  for train in fortresses { expect sorts_in(train, minimum(train)) }
+}
