@@ -6,6 +6,7 @@ import ./breakpoint_graph { Graph }
 import ./drawing
 import ./messages
 import ./notation { Mistake }
+import ./solver
 import ./train { Refusal, Train }
 
 // Put a train in order by spinning stretches of it on a turntable.
@@ -15,6 +16,8 @@ import ./train { Refusal, Train }
 type Command =
   | show(carriages: List<Text>)                     // draw a train
   | minimum(carriages: List<Text>, MinimumOptions)  // print the fewest spins that sort it
+  | hint(carriages: List<Text>)                     // suggest the next spin
+  | solve(carriages: List<Text>)                    // print a shortest solution
 
 data MinimumOptions {
   explain: Bool,  // show the cycles, hurdles and fortress behind the number
@@ -42,6 +45,14 @@ fn run(command: Command) -> u8 {
     :minimum(carriages, options) => {
       graph = Graph(read_train(carriages))
       print(if options.explain { messages.explanation(graph) } else { "{graph.minimum()}\n" })
+    }
+    :hint(carriages) => {
+      train = read_train(carriages)
+      print(messages.hint(train, solver.hint(train), solver.minimum(train)))
+    }
+    :solve(carriages) => {
+      train = read_train(carriages)
+      print(messages.solution(train, solver.solve(train)))
     }
   }
 

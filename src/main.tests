@@ -31,8 +31,62 @@ test "minimum prints a number, or the sum behind it" with scenarios {
   })
 }
 
+test "hint draws the next spin" with scenarios {
+  with_tool(() => {
+    expect run_command("hint 1 -3 -2").stdout.lines() == [
+      `Spin 2-3. That's the last one.`,
+      ` ___   ___   ___`,
+      `| 1 >-< 3 |-< 2 |`,
+      `_o_o___o_o___o_o_`,
+      `      \=========/`,
+      ` (1)   (2)   (3)`,
+    ]
+    expect run_command("hint 2 1").stdout.starts_with("Spin 1. Then it takes 2 more.\n")
+    expect run_command("hint 1 2") == CommandResult { stdout: "The train is already in order.\n" }
+  })
+}
+
+test "solve announces the minimum, lists the spins and draws each" with scenarios {
+  with_tool(() => {
+    expect run_command("solve -2 1").stdout.lines() == [
+      `Fewest spins: 2`,
+      `2 1-2`,
+      "",
+      `Spin 1 of 2: 2`,
+      ` ___   ___`,
+      `< 2 |-| 1 >`,
+      `_o_o___o_o_`,
+      `      \===/`,
+      ` (1)   (2)`,
+      "",
+      `Spin 2 of 2: 1-2`,
+      ` ___   ___`,
+      `< 2 |-< 1 |`,
+      `_o_o___o_o_`,
+      `\=========/`,
+      ` (1)   (2)`,
+      "",
+      `In order:`,
+      ` ___   ___`,
+      `| 1 >-| 2 >`,
+      `_o_o___o_o_`,
+      ` (1)   (2)`,
+    ]
+    expect run_command("solve 1").stdout.starts_with("Fewest spins: 0\n\n\nIn order:\n")
+  })
+}
+
+test "a long train's hint and solution aren't drawn" with scenarios {
+  input = List.filled_by(23, at => "{at - 23}").join(" ")
+  with_tool(() => {
+    expect run_command("hint", input)
+      == CommandResult { stdout: "Spin 1-23. That's the last one.\n" }
+    expect run_command("solve", input) == CommandResult { stdout: "Fewest spins: 1\n1-23\n" }
+  })
+}
+
 test "every command refuses a train that's incomplete or misspelled" with scenarios {
-  command = each("show", "minimum")
+  command = each("show", "minimum", "hint", "solve")
   with_tool(() => {
     expect run_command("{command} 1 -3 3") == refused("carriage 3 is repeated")
     expect run_command("{command} 1 4 -2") == refused("carriage 3 is missing")

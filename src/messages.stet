@@ -1,7 +1,11 @@
 // What the program says to the player.
 import ./breakpoint_graph { Graph }
-import ./notation { Mistake }
-import ./train { Refusal }
+import ./drawing
+import ./notation { Mistake, spin_text, spins_text }
+import ./train { Refusal, Spin, Train }
+
+// A longer train's drawings would bury the answer, so they're left out unless they're asked for.
+const max_illustrated = 22
 
 pub fn refusal(reason: Refusal) -> Text {
   match reason {
@@ -32,4 +36,28 @@ pub fn explanation(graph: Graph) -> Text {
 
   width = "{graph.gap_count()}".size
   terms.map(((sign, count, name)) => "{sign} {"{count}".pad_start(width)}  {name}\n").join("")
+}
+
+// The second line has just the spins, for a script to pick out.
+pub fn solution(train: Train, spins: [Spin]) -> Text {
+  var text = "Fewest spins: {spins.size}\n{spins_text(spins)}\n"
+  if train.size() > max_illustrated { return text }
+
+  var current = train
+  for done, spin in spins {
+    text.add("\nSpin {done + 1} of {spins.size}: {spin_text(spin)}\n{drawing.draw(current, spin)}")
+    current.spin(spin)
+  }
+
+  text + "\nIn order:\n{drawing.draw(current)}"
+}
+
+pub fn hint(train: Train, next: Spin?, minimum: Int) -> Text {
+  spin = next else return "The train is already in order.\n"
+  rest = if minimum == 1 { "That's the last one" } else { "Then it takes {minimum - 1} more" }
+  "Spin {spin_text(spin)}. {rest}.\n{illustration(train, spin)}"
+}
+
+fn illustration(train: Train, spin: Spin?) -> Text {
+  if train.size() > max_illustrated { "" } else { drawing.draw(train, spin) }
 }
