@@ -6,25 +6,35 @@ import ./breakpoint_graph { Graph }
 import ./drawing
 import ./messages
 import ./notation { Mistake }
+import ./referee
 import ./solver
-import ./train { Refusal, Train }
+import ./train { Refusal, Spin, Train }
 
 // Put a train in order by spinning stretches of it on a turntable.
 //
 // Write a train as 3 -1 2, with a minus on each carriage that faces backward.
 // If you give no carriages, they're read from standard input.
+// Write a spin as the first and last place of its stretch, as in 2-3, or as one place.
 type Command =
-  | show(carriages: List<Text>)                     // draw a train
+  | show(carriages: List<Text>)  // draw a train
   | minimum(carriages: List<Text>, MinimumOptions)  // print the fewest spins that sort it
-  | hint(carriages: List<Text>)                     // suggest the next spin
-  | solve(carriages: List<Text>)                    // print a shortest solution
+  | check(carriages: List<Text>, Attempt)  // judge your spins, and exit with 1 unless they sort it
+  | hint(carriages: List<Text>, Attempt)  // suggest the next spin, after any of yours
+  | solve(carriages: List<Text>)  // print a shortest solution
 
 data MinimumOptions {
   explain: Bool,  // show the cycles, hurdles and fortress behind the number
 }
 
-Command is cli.Cli
+data Attempt {
+  spins: Text?,           // your spins, as in "2-4 1 3-4"
+  spins_file: cli.File?,  // a file that has your spins
+} where spins is none or spins_file is none, "give --spins or --spins-file, but not both"
 
+Command is cli.Cli
+Attempt is cli.Cli { spins as "--spins SPINS" }
+
+const exit_unsolved: u8 = 1
 const exit_refused: u8 = 2
 const exit_output_lost: u8 = 3
 
@@ -39,6 +49,16 @@ fn read_train(carriages: [Text]) -> Train {
   notation.parse_train(text)
 }
 
+fn read_spins(attempt: Attempt, train: Train) -> List<Spin> {
+  text = if attempt.spins_file is some(file) {
+    io.read_text(file.path())
+  } else {
+    attempt.spins else ""
+  }
+
+  notation.parse_spins(text, train.size())
+}
+
 fn run(command: Command) -> u8 {
   match command {
     :show(carriages) => print(drawing.draw(read_train(carriages)))
@@ -46,9 +66,16 @@ fn run(command: Command) -> u8 {
       graph = Graph(read_train(carriages))
       print(if options.explain { messages.explanation(graph) } else { "{graph.minimum()}\n" })
     }
-    :hint(carriages) => {
+    :check(carriages, attempt) => {
       train = read_train(carriages)
-      print(messages.hint(train, solver.hint(train), solver.minimum(train)))
+      verdict = referee.judge(train, read_spins(attempt, train))
+      print(messages.outcome(verdict))
+      if not verdict.is_solved { return exit_unsolved }
+    }
+    :hint(carriages, attempt) => {
+      train = read_train(carriages)
+      reached = train.after(read_spins(attempt, train))
+      print(messages.hint(reached, solver.hint(reached), solver.minimum(reached)))
     }
     :solve(carriages) => {
       train = read_train(carriages)

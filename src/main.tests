@@ -1,5 +1,5 @@
 // These tests run the real main on a simulated machine.
-import server/scenarios { CommandResult, run_command, start_command }
+import server/scenarios { CommandResult, run_command, start_command, write_file }
 
 fn with_tool(scene: fn()) { scenarios.run(main, autostart: false, scene) }
 
@@ -85,8 +85,48 @@ test "a long train's hint and solution aren't drawn" with scenarios {
   })
 }
 
+// Returns the exit code and the first line of output.
+fn headline(arguments: Str) -> (Int, Text) {
+  ran = run_command(arguments)
+  (ran.exit_code, ran.stdout.cut('\n').0)
+}
+
+test "check says how an attempt went, and exits with 1 unless it sorts the train" with scenarios {
+  with_tool(() => {
+    expect headline("check -2 1 --spins '2 1-2'") == (0, "Solved in 2 spins, the fewest possible!")
+    expect headline("check -2 1 --spins 1,1,2,1-2")
+      == (0, "Solved in 4 spins. It can be done in 2.")
+    expect headline("check -2 1 --spins 2")
+      == (1, "Not in order after 1 spin. It takes 1 more, on course for the minimum of 2.")
+    expect headline("check -2 1 --spins 1")
+      == (1, "Not in order after 1 spin. It takes 3 more, 2 over the minimum of 2.")
+    expect run_command("check -2 1 --spins 2").stdout.contains("\n< 2 |-< 1 |\n")
+  })
+}
+
+test "hint carries on from an attempt, which may be in a file" with scenarios {
+  with_tool(() => {
+    write_file("attempt", "2\n")
+    expect headline("hint -2 1 --spins 2") == (0, "Spin 1-2. That's the last one.")
+    expect headline("hint -2 1 --spins-file attempt") == (0, "Spin 1-2. That's the last one.")
+  })
+}
+
+test "an attempt that can't be replayed is refused" with scenarios {
+  command = each("check", "hint")
+  with_tool(() => {
+    expect run_command("{command} 2 1 --spins '1 2-3'")
+      == refused("the spin 2-3 is off the train, whose places are 1 to 2")
+    expect run_command("{command} 2 1 --spins 2-1")
+      == refused("'2-1' isn't a spin: write its first and last place, as in 2-4")
+    expect run_command("{command} 2 1 --spins-file lost")
+      == refused(`"lost": no such file or folder`)
+    expect run_command("{command} 2 1 --spins 1 --spins-file lost").stderr.contains("not both")
+  })
+}
+
 test "every command refuses a train that's incomplete or misspelled" with scenarios {
-  command = each("show", "minimum", "hint", "solve")
+  command = each("show", "minimum", "check", "hint", "solve")
   with_tool(() => {
     expect run_command("{command} 1 -3 3") == refused("carriage 3 is repeated")
     expect run_command("{command} 1 4 -2") == refused("carriage 3 is missing")

@@ -2,6 +2,7 @@
 import ./breakpoint_graph { Graph }
 import ./drawing
 import ./notation { Mistake, spin_text, spins_text }
+import ./referee { Verdict }
 import ./train { Refusal, Spin, Train }
 
 // A longer train's drawings would bury the answer, so they're left out unless they're asked for.
@@ -56,6 +57,22 @@ pub fn hint(train: Train, next: Spin?, minimum: Int) -> Text {
   spin = next else return "The train is already in order.\n"
   rest = if minimum == 1 { "That's the last one" } else { "Then it takes {minimum - 1} more" }
   "Spin {spin_text(spin)}. {rest}.\n{illustration(train, spin)}"
+}
+
+pub fn outcome(verdict: Verdict) -> Text {
+  "{score(verdict)}\n{illustration(verdict.reached, none)}"
+}
+
+fn score(verdict: Verdict) -> Text {
+  made = verdict.spins_made.with_noun("spin")
+  wasted = verdict.spins_wasted()
+  if verdict.is_solved and wasted == 0 { return "Solved in {made}, the fewest possible!" }
+  if verdict.is_solved {
+    return "Solved in {made}. It can be done in {verdict.fewest}."
+  }
+
+  pace = if wasted == 0 { "on course for" } else { "{wasted} over" }
+  "Not in order after {made}. It takes {verdict.spins_left} more, {pace} the minimum of {verdict.fewest}."
 }
 
 fn illustration(train: Train, spin: Spin?) -> Text {
