@@ -3,6 +3,7 @@ import cli
 import io
 import system
 import ./breakpoint_graph { Graph }
+import ./dealer { Level, PuzzleSize }
 import ./drawing
 import ./messages
 import ./notation { Mistake }
@@ -16,11 +17,18 @@ import ./train { Refusal, Spin, Train }
 // If you give no carriages, they're read from standard input.
 // Write a spin as the first and last place of its stretch, as in 2-3, or as one place.
 type Command =
+  | deal(DealOptions)  // print a new puzzle
   | show(carriages: List<Text>)  // draw a train
   | minimum(carriages: List<Text>, MinimumOptions)  // print the fewest spins that sort it
   | check(carriages: List<Text>, Attempt)  // judge your spins, and exit with 1 unless they sort it
   | hint(carriages: List<Text>, Attempt)  // suggest the next spin, after any of yours
   | solve(carriages: List<Text>)  // print a shortest solution
+
+data DealOptions {
+  size: PuzzleSize = 7,    // how many carriages
+  level: Level = :medium,  // how it's scrambled
+  seed: Int?,              // deal the same puzzle again
+}
 
 data MinimumOptions {
   explain: Bool,  // show the cycles, hurdles and fortress behind the number
@@ -32,11 +40,14 @@ data Attempt {
 } where spins is none or spins_file is none, "give --spins or --spins-file, but not both"
 
 Command is cli.Cli
+DealOptions is cli.Cli { size as "-n --size", level as "--level" }
 Attempt is cli.Cli { spins as "--spins SPINS" }
 
 const exit_unsolved: u8 = 1
 const exit_refused: u8 = 2
 const exit_output_lost: u8 = 3
+
+const fresh_seeds = 1_000_000_000
 
 type OutputLost { cause: io.Error }
 
@@ -59,8 +70,16 @@ fn read_spins(attempt: Attempt, train: Train) -> List<Spin> {
   notation.parse_spins(text, train.size())
 }
 
+// The seed goes to standard error, so that the train alone can be piped to another command.
+fn deal(options: DealOptions) -> Train {
+  seed = options.seed else Random.below(fresh_seeds)
+  if options.seed is none { Log.line("Dealt with --seed {seed}") }
+  dealer.deal(options.size, options.level, seed)
+}
+
 fn run(command: Command) -> u8 {
   match command {
+    :deal(options) => print("{notation.train_text(deal(options))}\n")
     :show(carriages) => print(drawing.draw(read_train(carriages)))
     :minimum(carriages, options) => {
       graph = Graph(read_train(carriages))

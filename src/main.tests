@@ -125,6 +125,30 @@ test "an attempt that can't be replayed is refused" with scenarios {
   })
 }
 
+test "deal names a seed that deals the same puzzle again" with scenarios {
+  with_tool(() => {
+    first = run_command("deal -n 20 --level hard")
+    seed = first.stderr.trim().trim_prefix("Dealt with --seed ")
+    expect first.stdout.words().count() == 20
+    expect run_command("deal -n 20 --level hard --seed {seed}")
+      == CommandResult { stdout: first.stdout }
+    expect run_command("deal -n 20 --level hard").stdout != first.stdout
+    expect run_command("deal -n 1").exit_code == 2
+  })
+}
+
+test "check accepts what solve prints for what deal deals" with scenarios {
+  level = each(Level.all)
+  with_tool(() => {
+    train = run_command("deal -n 40 --seed 5 --level {level.name}").stdout
+    minimum = run_command("minimum", train).stdout.trim()
+    solution = run_command("solve", train).stdout.lines()
+    expect solution[0] == "Fewest spins: {minimum}"
+    expect run_command("check --spins '{solution[1]}'", train)
+      == CommandResult { stdout: "Solved in {minimum} spins, the fewest possible!\n" }
+  })
+}
+
 test "every command refuses a train that's incomplete or misspelled" with scenarios {
   command = each("show", "minimum", "check", "hint", "solve")
   with_tool(() => {

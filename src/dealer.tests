@@ -1,0 +1,22 @@
+import ./breakpoint_graph { Graph }
+
+type ShortSize = Int where 2 <= it <= 30
+
+test "an easy puzzle takes one to three spins" (size: ShortSize, seed: Int) {
+  expect 1 <= Graph(deal(size, :easy, seed)).minimum() <= 3
+}
+
+test "a hard puzzle has a hurdle" (size: ShortSize, seed: Int) {
+  expect Graph(deal(size, :hard, seed)).hurdles.size >= 1
+}
+
+test "a medium puzzle can be any train but the sorted one" {
+  dealt = Set.of(List.filled_by(2000, seed => deal(3, :medium, seed).carriages))
+  expect dealt.size == 47 and not dealt.has([1, 2, 3])
+}
+
+test "a seed that a player wrote down keeps its puzzle" {
+  expect deal(6, :easy, 1).carriages == [4, 3, -5, -2, -1, 6]
+  expect deal(6, :medium, 1).carriages == [1, 4, 2, -6, -3, -5]
+  expect deal(6, :hard, 1).carriages == [1, 4, 2, 6, 3, 5]
+}
