@@ -5,6 +5,7 @@ import system
 import ./breakpoint_graph { Graph }
 import ./dealer { Level, PuzzleSize }
 import ./drawing
+import ./game { Game }
 import ./messages
 import ./notation { Mistake }
 import ./referee
@@ -14,9 +15,10 @@ import ./train { Refusal, Spin, Train }
 // Put a train in order by spinning stretches of it on a turntable.
 //
 // Write a train as 3 -1 2, with a minus on each carriage that faces backward.
-// If you give no carriages, they're read from standard input.
+// If you give no carriages, they're read from standard input, except by play.
 // Write a spin as the first and last place of its stretch, as in 2-3, or as one place.
 type Command =
+  | play(carriages: List<Text>, DealOptions)  // play at a prompt, with this train or a new one
   | deal(DealOptions)  // print a new puzzle
   | show(carriages: List<Text>)  // draw a train
   | minimum(carriages: List<Text>, MinimumOptions)  // print the fewest spins that sort it
@@ -27,7 +29,7 @@ type Command =
 data DealOptions {
   size: PuzzleSize = 7,    // how many carriages
   level: Level = :medium,  // how it's scrambled
-  seed: Int?,              // deal the same puzzle again
+  seed: Int? = none,       // deal the same puzzle again
 }
 
 data MinimumOptions {
@@ -77,8 +79,32 @@ fn deal(options: DealOptions) -> Train {
   dealer.deal(options.size, options.level, seed)
 }
 
+// Returns true if the player sorted the train.
+fn play(train: Train) -> Bool {
+  var game = Game(train)
+  print(game.opening())
+  while not game.is_over() {
+    print(game.prompt())
+    if io.read_stdin_line(system.no_limit) is some(line) {
+      print(game.answer(line.utf8_lossy()))
+    } else {
+      print("\n" + game.answer("quit"))
+    }
+  }
+
+  game.is_solved()
+}
+
 fn run(command: Command) -> u8 {
   match command {
+    :play(carriages, options) => {
+      if not carriages.is_empty() and options != (DealOptions {}) {
+        return report(exit_refused, "give a train or the options to deal one, but not both")
+      }
+
+      train = if carriages.is_empty() { deal(options) } else { read_train(carriages) }
+      if not play(train) { return exit_unsolved }
+    }
     :deal(options) => print("{notation.train_text(deal(options))}\n")
     :show(carriages) => print(drawing.draw(read_train(carriages)))
     :minimum(carriages, options) => {

@@ -149,6 +149,24 @@ test "check accepts what solve prints for what deal deals" with scenarios {
   })
 }
 
+test "play ends with 0 on a win, and with 1 if the player leaves" with scenarios {
+  with_tool(() => {
+    won = run_command("play -2 1", input: "2\noops\n1-2\n")
+    expect won.exit_code == 0
+    expect won.stdout.contains("It can be done in 2 spins.\n")
+    expect won.stdout.contains("Spin 2> Solved in 2 spins, the fewest possible!\n")
+
+    left = run_command("play -n 6 --seed 1", input: each("4\nquit\n5\n", "4\n"))
+    expect left.exit_code == 1
+    expect left.stdout.ends_with("To pick up from here, play 1 4 2 6 -3 -5\n")
+
+    expect headline("play 1 2") == (0, "Solved in 0 spins, the fewest possible!")
+    expect run_command("play 1 1") == refused("carriage 1 is repeated")
+    expect run_command("play 2 1 --seed 1")
+      == refused("give a train or the options to deal one, but not both")
+  })
+}
+
 test "every command refuses a train that's incomplete or misspelled" with scenarios {
   command = each("show", "minimum", "check", "hint", "solve")
   with_tool(() => {

@@ -1,0 +1,59 @@
+// A game at the prompt, which answers one line at a time.
+import printf
+import ./drawing
+import ./messages
+import ./notation
+import ./referee { Verdict }
+import ./solver
+import ./train { Spin, Train }
+
+const instructions = "Type the places to spin, as in 2-4 or 3, or else hint, check, undo or quit.\n"
+
+pub type Game { start: Train, spins: List<Spin> = [], has_quit: Bool = false }
+
+pub fn Game.new(start: Train) -> Game { Game { start } }
+
+pub fn Game.opening(self) -> Text {
+  if @is_solved() { return messages.outcome(@verdict()) }
+  fewest = solver.minimum(@start).with_noun("spin")
+  "Put the train in order, all facing right. It can be done in {fewest}.\n{instructions}"
+    + drawing.draw(@start)
+}
+
+pub fn Game.prompt(self) -> Text { "\nSpin {@spins.size + 1}> " }
+
+pub fn Game.is_solved(self) -> Bool { @verdict().is_solved }
+
+pub fn Game.is_over(self) -> Bool { @has_quit or @is_solved() }
+
+pub fn Game.answer(edit self, line: Str) -> Text {
+  match line.trim() {
+    "" | "help" => instructions
+    "hint" => messages.hint(@train(), solver.hint(@train()), solver.minimum(@train()))
+    "check" => messages.outcome(@verdict())
+    "undo" => if @spins.pop() is none {
+      "There's nothing to undo.\n"
+    } else {
+      drawing.draw(@train())
+    }
+    "quit" => {
+      @has_quit = true
+      "To pick up from here, play {notation.train_text(@train())}\n"
+    }
+    else => @make_spins(line)
+  }
+}
+
+// If any of the line's spins is mistyped, none is made.
+fn Game.make_spins(edit self, line: Str) -> Text {
+  spins = notation.parse_spins(line, @start.size()) catch mistake {
+    return "Sorry, {printf.replace_control_chars(messages.mistake(mistake))}.\n"
+  }
+
+  @spins.extend(spins)
+  if @is_solved() { messages.outcome(@verdict()) } else { drawing.draw(@train()) }
+}
+
+fn Game.train(self) -> Train { @start.after(@spins) }
+
+fn Game.verdict(self) -> Verdict { referee.judge(@start, @spins) }
