@@ -1,0 +1,65 @@
+#!/bin/sh
+# Runs the built program on trains as long as SPEC.md speaks of, and gives each command 5 seconds.
+set -eu
+
+turntable() { timeout 5 "$PROGRAM" "$@"; }
+
+expect_equal() {
+  [ "$1" = "$2" ] || { echo "expected '$2', but got '$1'"; exit 1; }
+}
+
+# Prints this many towers side by side. An odd number k of them is a fortress that takes 5k + 1 spins.
+towers() {
+  awk -v count="$1" 'BEGIN {
+    for (k = 0; k < 6 * count; k += 6) {
+      if (k > 0) print k
+      print k + 2, k + 4, k + 3, k + 5, k + 1
+    }
+  }'
+}
+
+# Prints this many stuck components, each inside the last. That makes 2 hurdles, and 2k + 2 spins.
+nest() {
+  awk -v count="$1" 'BEGIN {
+    for (k = 0; k < count; k++) print 2 * k + 2
+    for (k = count - 1; k > 0; k--) print 2 * k + 1, 3 * count - k
+    print 1
+  }'
+}
+
+solve_and_check() {
+  minimum=$(turntable minimum < "$1")
+  turntable solve < "$1" > solution
+  expect_equal "$(sed -n 1p solution)" "Fewest spins: $minimum"
+  sed -n 2p solution > spins
+  turntable check --spins-file spins < "$1" > verdict
+  expect_equal "$(cat verdict)" "Solved in $minimum spins, the fewest possible!"
+}
+
+towers 16667 > fortress
+expect_equal "$(turntable minimum < fortress)" 83336
+turntable hint < fortress | grep -q 'Then it takes 83335 more'
+
+nest 33334 > nested
+expect_equal "$(turntable minimum < nested)" 66670
+
+for level in easy medium hard; do
+  turntable deal -n 100000 --level $level --seed 1 > train
+  turntable minimum < train > /dev/null
+  turntable hint < train > /dev/null
+  turntable show < train > /dev/null
+
+  turntable deal -n 900 --level $level --seed 1 > train
+  solve_and_check train
+done
+
+towers 151 > fortress
+solve_and_check fortress
+nest 300 > nested
+solve_and_check nested
+
+# This attempt moves a billion carriages.
+seq 100000 > train
+yes 1-100000 | head -n 10000 > spins
+expect_equal "$(turntable check --spins-file spins < train)" \
+  "Solved in 10,000 spins. It can be done in 0."
