@@ -26,3 +26,8 @@ test "a player who follows every hint wins in the fewest spins" (seed: Int) {
 
   expect game.is_solved() and game.verdict().spins_wasted() == 0
 }
+
+test "a player who's lost gets the instructions again" {
+  var game = Game(train_of([-2, 1]))
+  expect game.answer(each("", " help ")) == instructions
+}

@@ -24,5 +24,13 @@ expect_text out '| 3 >-< 1 |-| 2 >'
 expect_exit 2 "$PROGRAM" show 1 3
 expect_text err 'carriage 2 is missing'
 
+expect_exit 1 "$PROGRAM" check 3 -1 2 --spins 1-2
+expect_text out 'Not in order after 1 spin'
+
+if [ -w /dev/full ]; then
+  expect_exit 3 sh -c '"$PROGRAM" solve 3 -1 2 > /dev/full'
+  expect_text err 'the output is incomplete'
+fi
+
 expect_exit 0 "$PROGRAM" --help
 expect_text out usage
