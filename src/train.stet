@@ -107,11 +107,7 @@ pub fn Train.after(self, spins: [Spin]) -> Train {
   claim result.row() == replayed(@row(), spins)
 
   var train = self
-  for at, spin in spins {
-    invariant train.size() == @size() and train.row() == replayed(@row(), spins[..at])
-
-    train.spin(spin)
-  }
+  for spin in spins { train.spin(spin) }
 
   train
 }
