@@ -1,12 +1,14 @@
+import ./plain_solver
 import ./samples { handmade, nested_train, random_train, train_of }
 import ./search
 
 type ShortSize = Int where 1 <= it <= 60
 type BlockCount = Int where 0 <= it <= 30
 
+// It has to be by the plain solver's spins, too.
 fn sorts_in(train: Train, spin_count: Int) -> Bool {
   spins = solve(train)
-  spins.size == spin_count and train.after(spins).is_sorted()
+  spins.size == spin_count and train.after(spins).is_sorted() and spins == plain_solver.solve(train)
 }
 
 test "every train of up to 5 carriages is solved as briefly as exhaustive search can" {
