@@ -6,6 +6,7 @@ import ./breakpoint_graph { Graph }
 import ./dealer { Level, PuzzleSize }
 import ./drawing
 import ./game { Game }
+import ./input
 import ./messages
 import ./notation { Mistake }
 import ./referee
@@ -58,8 +59,7 @@ fn print(text: Str) {
 }
 
 fn read_train(carriages: [Text]) -> Train {
-  text = if carriages.is_empty() { io.read_stdin().utf8_lossy() } else { carriages.join(" ") }
-  notation.parse_train(text)
+  if carriages.is_empty() { input.read_train() } else { notation.parse_train(carriages.join(" ")) }
 }
 
 fn read_spins(attempt: Attempt, train: Train) -> List<Spin> {

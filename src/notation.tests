@@ -1,3 +1,4 @@
+import random
 import ./samples { random_train }
 import ./train { Refusal }
 
@@ -36,4 +37,42 @@ test "a written train reads back" (seed: Int, size: u8) {
 test "written spins read back" (stretches: List<(u8, u8)>) {
   spins = stretches.map(((start, more)) => Spin { start, end: Int(start) + more + 1 })
   expect parse_spins(spins_text(spins), 511) == spins
+}
+
+// How carriages were read before tuning.
+fn plain_carriages(text: [u8]) -> List<Carriage> {
+  words = text.utf8_lossy().split_in(ascii_set(" ,\t\r\n")).filter(word => not word.is_empty())
+  words.map(word => {
+    number = word.to_int() else fail Mistake.not_a_carriage(word)
+    if number == 0 { fail Mistake.not_a_carriage(word) }
+    Carriage.of(number) else fail Mistake.not_a_carriage(word)
+  })
+}
+
+fn is_read_plainly(text: [u8]) -> Bool {
+  var carriages = List<Carriage>(), mistake: Mistake? = none
+  parse_carriages(text, edit carriages) catch found { mistake = found }
+  expected = plain_carriages(text) catch expected_mistake { return mistake == expected_mistake }
+  mistake is none and carriages == expected
+}
+
+test "any byte, beside or inside a number, is read as the plain parser reads it" {
+  (before, after) = each(("", ""), ("12", ""), ("", "34"), ("12", "34"), ("-", "5"), ("1", "-5"))
+  indent = " ".repeat(each(0, 61, 62, 63, 64))
+  for byte in 0..256 {
+    expect is_read_plainly(concat([indent, before, [u8(byte)], after]))
+  }
+}
+
+test "a long text is read as the plain parser reads it" (seed: Int, longest: u8, stray: List<u8>) {
+  var rng = random.new(seed), text = List<u8>()
+  for _ in 0..rng.below(3000) {
+    text.extend(["", "", "", "-", "+"][rng.below(5)])
+    if rng.chance(0.001) { text.extend("0".repeat(rng.below(3000))) }
+    text.extend_number(1 + rng.below(Int(10).pow(1 + rng.below(1 + longest % 9)) - 1), 10)
+    if rng.chance(0.0002) { text.extend(stray) }
+    text.extend([" ", " ", ",", "\t", "\r\n"][rng.below(5)])
+  }
+
+  expect is_read_plainly(text)
 }
