@@ -2,15 +2,13 @@
 import cores
 import io
 import ./notation
+import ./parts
 import ./short_numbers { separators }
 import ./train { Carriage, Train }
 
-// It isn't worth starting threads to read fewer carriages than this.
-const max_read_alone = 200_000
-
 pub fn read_train() -> Train {
   var input = Input {}, carriages = List<Carriage>()
-  while carriages.size <= max_read_alone {
+  while parts.count_for(carriages.size) == 1 {
     piece = input.next() else return Train(carriages)
     piece.parse(edit carriages)
   }

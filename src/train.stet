@@ -1,4 +1,6 @@
 // A train, and the puzzle's only move.
+import ./parts
+import ./permutation
 
 // The breakpoint graph numbers both ends of every carriage, and those numbers have to fit 32 bits.
 pub const max_carriages = 1_000_000_000
@@ -6,9 +8,11 @@ pub const max_carriages = 1_000_000_000
 // A carriage's number, which is negative if the carriage faces backward.
 pub type Carriage = i32
 
-pub type Train { pub readonly carriages: List<Carriage> }
+// `places` says where carriages 1, 2 and so on are. A place counts from 1, and has the sign of the
+// carriage that's there.
+pub type Train { pub readonly carriages: List<Carriage>, pub readonly places: List<i32> }
   claim 1 <= @carriages.size <= max_carriages
-  claim is_complete(@carriages)
+  tested claim is_complete(@carriages)
 
 // The stretch that goes on the turntable. Its indexes count from 0, and it excludes `end`.
 pub data Spin { start: Size, end: Size } where start < end
@@ -30,7 +34,7 @@ spec fn number_of(carriage: Int) -> Int {
 // However a train was made or spun, it has every carriage.
 pub proof fn none_is_missing(train: Train, number: Int) {
   require 1 <= number <= train.carriages.size
-  claim any carriage in train.carriages { number_of(carriage) == number }
+  tested claim any carriage in train.carriages { number_of(carriage) == number }
 
   pigeonhole_in_range(train.carriages, carriage => number_of(carriage), 1, train.carriages.size + 1)
 }
@@ -56,21 +60,33 @@ pub spec fn is_in_order(row: [Int]) -> Bool {
 pub spec fn Train.row(self) -> [Int] { @carriages.map(carriage => Int(carriage)) }
 
 pub fn Train.new(take carriages: List<Carriage>) -> Train {
-  claim succeeds == (1 <= (old carriages).size <= max_carriages and is_complete(old carriages))
+  tested claim succeeds
+    == (1 <= (old carriages).size <= max_carriages and is_complete(old carriages))
   claim if succeeds { result.carriages == old carriages }
 
   if carriages.is_empty() { fail Refusal.empty }
   if carriages.size > max_carriages { fail Refusal.too_long }
 
+  // If no carriage is missing, there's no room for one to be repeated.
+  places = places_of(carriages)
+  if permutation.has_zero(places) { fail first_fault(carriages) }
+  Train { carriages, places }
+}
+
+fn places_of(carriages: [Carriage]) -> List<i32> {
+  permutation.inverse(carriages, parts.count_for(carriages.size))
+}
+
+fn first_fault(carriages: [Carriage]) -> Refusal {
   var is_seen = List.filled(carriages.size, false)
   for carriage in carriages {
     number = Int(carriage).abs()
-    if not (1 <= number <= carriages.size) { fail Refusal.missing(first_missing(carriages)) }
-    if is_seen[number - 1] { fail Refusal.repeated(number) }
+    if not (1 <= number <= carriages.size) { break }
+    if is_seen[number - 1] { return :repeated(number) }
     is_seen[number - 1] = true
   }
 
-  Train { carriages }
+  :missing(first_missing(carriages))
 }
 
 // Returns the lowest number that no carriage has.
@@ -82,6 +98,12 @@ fn first_missing(carriages: [Carriage]) -> Int {
 }
 
 pub fn Train.size(self) -> Size { @carriages.size }
+
+// Picture a fixed carriage 0 before the train, and a fixed n + 1 after it. Asking with a minus
+// turns the answer around.
+pub inline fn Train.carriage_at(self, place: Int) -> Int { permutation.look_up(@carriages, place) }
+
+pub inline fn Train.place_of(self, carriage: Int) -> Int { permutation.look_up(@places, carriage) }
 
 pub fn Train.is_sorted(self) -> Bool {
   claim result == is_in_order(@row())
@@ -97,17 +119,41 @@ pub fn Train.spin(edit self, spin: Spin) {
   require spin.end <= @size()
   claim @row() == spun((old self).row(), spin)
 
-  edit stretch = @carriages[spin.start..spin.end]
+  turn_around(edit @carriages, spin)
+  part_size = parts.size_of_each(@size(), parts.count_for(@size()))
+  @places.parallel_chunks(part_size, (_, edit part) => move_places(edit part, spin))
+}
+
+pub fn Train.after(take self, spins: [Spin]) -> Train {
+  require spins.all(spin => spin.end <= @size())
+  claim result.row() == replayed((old self).row(), spins)
+
+  if spins.is_empty() { return self }
+  var carriages = take @carriages
+  for spin in spins { turn_around(edit carriages, spin) }
+  places = places_of(carriages)
+  Train { carriages, places }
+}
+
+simd fn turn_around(edit carriages: [Carriage], spin: Spin) {
+  require spin.end <= carriages.size
+
+  edit stretch = carriages[spin.start..spin.end]
   stretch.reverse()
   for edit carriage in stretch { carriage = -carriage }
 }
 
-pub fn Train.after(self, spins: [Spin]) -> Train {
-  require spins.all(spin => spin.end <= @size())
-  claim result.row() == replayed(@row(), spins)
+simd fn move_places(edit places: [i32], spin: Spin) {
+  require spin.end <= max_carriages
 
-  var train = self
-  for spin in spins { train.spin(spin) }
-
-  train
+  (first, last) = (i32(spin.start + 1), i32(spin.end))
+  for edit place in places {
+    place = if first <= place <= last {
+      place - (first + last)
+    } else if -last <= place <= -first {
+      place + (first + last)
+    } else {
+      place
+    }
+  }
 }

@@ -1,3 +1,5 @@
+import ./samples { random_train }
+
 test "a spin reverses the order and the facing of its stretch" {
   var train = Train([3, -1, 4, 2])
   train.spin(Spin { start: 1, end: 4 })
@@ -25,4 +27,20 @@ test "a missing or repeated carriage is refused by its number" {
   expect Train([1, 4, -2]) fails :missing(3)
   expect Train([0, 1]) fails :missing(2)
   expect Train([-2_147_483_648]) fails :missing(1)
+}
+
+test "of all short rows, just the complete ones are accepted" {
+  size = each(1..=4)
+  numbers = List.filled_by(size, at => at + 1)
+  for code in 0..Int(11).pow(size) {
+    row = List.filled_by(size, at => Carriage(code / Int(11).pow(at) % 11 - 5))
+    is_accepted = (Train(row).carriages == row) catch _ { false }
+    expect is_accepted == (row.map(carriage => Int(carriage).abs()).sorted() == numbers)
+  }
+}
+
+test "a spin keeps the places up to date" (seed: Int, one: u8, other: u8) {
+  var train = random_train(seed, 256, 0.5)
+  train.spin(Spin { start: min(one, other), end: Int(max(one, other)) + 1 })
+  expect train == Train(train.carriages)
 }

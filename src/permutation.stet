@@ -1,0 +1,90 @@
+// Fast loops over a signed permutation, which maps each of 1 to n to one of them or its negative.
+// It maps -k to the negative of what it maps k to, and leaves 0 and n + 1 alone.
+import masks
+import cpu/simd
+import cpu/simd512
+import ./parts { PartCount }
+
+pub inline fn look_up(row: [i32], key: Int) -> Int {
+  // Signs are as good as random, so this doesn't branch on them.
+  sign = key >> 63
+  value = row.get((key ^ sign) - sign - 1) else return key
+  (Int(value) ^ sign) - sign
+}
+
+// Replaces each key with its value. The reads overlap, which matters once the row outgrows a cache.
+pub simd fn look_up_all(row: [i32], edit keys: [i32]) {
+  require 1 <= row.size < 1 << 30
+
+  simd.enable_gathers()
+  simd512.enable()
+  last = u32(row.size - 1)
+  for edit key in keys {
+    // This is |key| - 1, which for 0 wraps around to beyond the row.
+    at = u32.wrap(if key < 0 { ~key } else { key - 1 })
+    value = row[min(at, last)]
+    key = if at > last { key } else if key < 0 { -value } else { value }
+  }
+}
+
+// If the row isn't a permutation, the result has 0 for each number that's missing from it.
+pub fn inverse(row: [i32], part_count: PartCount) -> List<i32> {
+  require row.size < 1 << 30
+
+  var result = List.filled(row.size, i32(0))
+  result.parallel_chunks(parts.size_of_each(row.size, part_count), (start, edit part) => {
+    if part_count == 1 { invert_whole(row, edit part) } else { invert_part(row, start, edit part) }
+  })
+
+  result
+}
+
+fn invert_whole(row: [i32], edit result: [i32]) {
+  require row.size < 1 << 30
+
+  for at, value in row {
+    sign = value >> 31
+    if edit result.get(Int(value).abs() - 1) is some(key) { key = (i32(at + 1) ^ sign) - sign }
+  }
+}
+
+const batch_size = 256
+
+// A core may only write its own part, so each one picks its values out of the whole row.
+simd fn invert_part(row: [i32], start: Int, edit part: [i32]) {
+  require row.size < 1 << 30, 0 <= start < 1 << 30, part.size < 1 << 30
+
+  simd512.enable()
+  var offsets = [u32.max_value(); batch_size], keys = [i32(0); batch_size]
+  var chosen = [u8(0); batch_size]
+  for first in 0..row.size by batch_size {
+    batch = row[first..].first_items(batch_size)
+    for k, value in batch {
+      // An offset before the part wraps around to beyond it.
+      offsets[k] = u32.wrap(if value < 0 { ~value } else { value - 1 }) -% u32(start)
+      key = i32(first + 1) + i32(k)
+      keys[k] = if value < 0 { -key } else { key }
+    }
+
+    // After a short batch, the rest of the one before is written again, which does no harm.
+    var count = 0
+    for base in 0..batch_size by 64 {
+      var mine = masks.bitmask_x64(k => offsets[base + k] < u32(part.size))
+      while mine != 0 {
+        k = base + masks.first_set_bit(mine)
+        part.prefetch(offsets[k])
+        chosen[count] = u8(k)
+        count += 1
+        mine = masks.clear_first_set_bit(mine)
+      }
+    }
+
+    for k in chosen[..count] { part[offsets[k]] = keys[k] }
+  }
+}
+
+pub simd fn has_zero(row: [i32]) -> Bool {
+  var least = u32.max_value()
+  for value in row { least = min(least, u32.wrap(value)) }
+  least == 0
+}
