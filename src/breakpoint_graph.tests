@@ -17,7 +17,7 @@ test "the cycles are the textbook's" (seed: Int, size: ShortSize) {
 
 fn hurdle_counts(train: Train) -> (Int, Int) {
   found = Graph(train).hurdles
-  (found.size, found.count(hurdle => hurdle.is_super))
+  (found.count, found.supers.words.sum(word => word.count_ones()))
 }
 
 test "hurdles side by side, one inside another, and behind a component that protects them" {

@@ -7,7 +7,7 @@ test "an easy puzzle takes one to three spins" (size: ShortSize, seed: Int) {
 }
 
 test "a hard puzzle has a hurdle" (size: ShortSize, seed: Int) {
-  expect Graph(deal(size, :hard, seed)).hurdles.size >= 1
+  expect Graph(deal(size, :hard, seed)).hurdles.count >= 1
 }
 
 test "a medium puzzle can be any train but the sorted one" {

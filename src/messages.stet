@@ -28,14 +28,14 @@ pub fn mistake(reason: Mistake) -> Text {
 // Shows the sum that gives the minimum.
 pub fn explanation(graph: Graph) -> Text {
   terms = [
-    (" ", graph.gap_count(), "gaps, counting both ends"),
+    (" ", graph.gap_count, "gaps, counting both ends"),
     ("-", graph.cycle_count, "cycles"),
-    ("+", graph.hurdles.size, "hurdles"),
+    ("+", graph.hurdles.count, "hurdles"),
     ("+", Int(graph.is_fortress()), "fortress"),
     ("=", graph.minimum(), "fewest spins"),
   ]
 
-  width = "{graph.gap_count()}".size
+  width = "{graph.gap_count}".size
   terms.map(((sign, count, name)) => "{sign} {"{count}".pad_start(width)}  {name}\n").join("")
 }
 

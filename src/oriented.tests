@@ -1,5 +1,5 @@
+import ./plain_graph { Graph }
 import ./samples { random_train, train_of }
-import ./train { Train }
 
 type ShortSize = Int where 1 <= it <= 40
 
@@ -17,11 +17,11 @@ test "the sweep finds a spin that's as good as trying each one does" (seed: Int,
   train = random_train(seed, size, 0.3)
   graph = Graph(train)
   most = oriented_points(graph).map(point => oriented_after(train, graph.spin_of(point))).max()
-  expect best_spin(graph).map(spin => oriented_after(train, spin)) == most
+  expect best_spin(train).map(spin => oriented_after(train, spin)) == most
 }
 
 test "a train that all faces forward has no oriented arc" {
-  expect best_spin(Graph(train_of([3, 1, 2]))) is none
+  expect best_spin(train_of([3, 1, 2])) is none
 }
 
 test "prefix sums agree with a plain list" (additions: List<(u8, i8)>, index: u8) {

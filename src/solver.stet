@@ -1,6 +1,7 @@
 // Sorts a train by picking, again and again, a spin that lowers its minimum by one.
 //
 // The theory behind the choice isn't proved here, so each spin is checked before it's given out.
+import ./arcs
 import ./breakpoint_graph { Graph, spin_between }
 import ./oriented
 import ./train { Spin, Train, is_in_order, replayed }
@@ -13,7 +14,7 @@ pub fn hint(train: Train) -> Spin? {
   claim if result is some(spin) { minimum(train.after([spin])) == minimum(train) - 1 }
 
   if train.is_sorted() { return none }
-  spin = choose_spin(Graph(train))
+  spin = choose_spin(train, Graph(train))
   if minimum(train.after([spin])) != minimum(train) - 1 { panic("the hint would waste a spin") }
   spin
 }
@@ -27,7 +28,7 @@ pub fn solve(train: Train) -> List<Spin> {
   while spins.size < total {
     invariant spins.size <= total and current.row() == replayed(train.row(), spins)
 
-    spin = choose_spin(graph)
+    spin = choose_spin(current, graph)
     current.spin(spin)
     spins.push(spin)
     graph = Graph(current)
@@ -40,17 +41,17 @@ pub fn solve(train: Train) -> List<Spin> {
 
 // The hurdles go first. A spin inside one cuts it, and a spin between two merges both away at the
 // cost of a cycle. Cutting only from an odd number leaves an even one, which can't be a fortress.
-fn choose_spin(graph: Graph) -> Spin {
+fn choose_spin(train: Train, graph: Graph) -> Spin {
   hurdles = graph.hurdles
-  if hurdles.is_empty() {
-    return oriented.best_spin(graph) else panic("an unsorted train has a hurdle or an oriented arc")
+  if hurdles.count == 0 {
+    return oriented.best_spin(train) else panic("an unsorted train has a hurdle or an oriented arc")
   }
 
-  if hurdles.size % 2 == 1 and hurdles.first_where(hurdle => not hurdle.is_super) is some(simple) {
-    return graph.spin_of(2 * simple.gap)
+  if hurdles.count % 2 == 1 and hurdles.first_simple() is some(gap) {
+    return spin_between(gap, arcs.gap_ahead(train, arcs.leaving(train, gap)))
   }
 
   // Merging two neighbors could turn what's around them into a new hurdle, so take opposite ones.
   // In a fortress of three that can't be avoided, which is why it costs one more spin.
-  spin_between(hurdles[0].gap, hurdles[hurdles.size / 2].gap)
+  spin_between(hurdles.gap(0), hurdles.gap(hurdles.count / 2))
 }

@@ -1,0 +1,55 @@
+// The gaps and arcs of the breakpoint graph, which are read straight from the train.
+//
+// With the fixed carriages at its ends, a train of n has n + 1 gaps, and a spin can break any two
+// of them. Gap g is between the places g and g + 1. Arc k joins the ends of carriages k and k + 1
+// that will touch once the train is sorted. Following arcs and gaps in turn leads around a cycle.
+//
+// An arc is oriented if its carriages face different ways. Spinning what's between the gaps at its
+// ends then brings them together, and splits their cycle in two.
+import masks
+import cpu/simd512
+import ./train { Train }
+
+// An arc and a way along it. Arc k is k on the way to carriage k + 1, and ~k on the way back.
+pub type Heading = Int
+
+pub fn count(train: Train) -> Size { train.size() + 1 }
+
+pub inline fn arc_of(heading: Heading) -> Int { heading ^ (heading >> 63) }
+
+// Crosses the gap ahead, and takes the arc on its other side.
+pub inline fn next(train: Train, heading: Heading) -> Heading {
+  train.carriage_at(train.place_of(heading + 1) - 1)
+}
+
+pub inline fn gap_ahead(train: Train, heading: Heading) -> Int {
+  place = train.place_of(heading + 1)
+  if place > 0 { place - 1 } else { -place }
+}
+
+// Leaves a gap by its left side.
+pub inline fn leaving(train: Train, gap: Int) -> Heading { train.carriage_at(gap) }
+
+// These have a bit for each of 64 arcs. An arc is broken unless its ends already touch.
+pub data Kinds { broken: u64, oriented: u64 }
+
+// Describes the arcs from 64 * index on.
+pub simd fn kinds(train: Train, index: Size) -> Kinds {
+  simd512.enable()
+  if train.places.slice(64 * index - 1, 64 * index + 64) is some(places) {
+    return kinds_between(places)
+  }
+
+  var places = [i32(0); 65]
+  for k in 0..65 { places[k] = i32(train.place_of(64 * index + k)) }
+  kinds_between(places)
+}
+
+inline fn kinds_between(places: [i32]) -> Kinds {
+  require places.size == 65
+
+  Kinds {
+    broken: masks.bitmask_x64(k => Int(places[k + 1]) - places[k] != 1),
+    oriented: masks.bitmask_x64(k => places[k] ^ places[k + 1] < 0),
+  }
+}
