@@ -8,6 +8,7 @@
 // ends then brings them together, and splits their cycle in two.
 import masks
 import cpu/simd512
+import ./permutation { look_up_complements }
 import ./train { Train }
 
 // An arc and a way along it. Arc k is k on the way to carriage k + 1, and ~k on the way back.
@@ -22,6 +23,21 @@ pub inline fn next(train: Train, heading: Heading) -> Heading {
   train.carriage_at(train.place_of(heading + 1) - 1)
 }
 
+// Replaces each heading with the next.
+pub inline fn advance_all(train: Train, edit headings: [i32]) {
+  look_up_complements(train.places, edit headings)
+  look_up_complements(train.carriages, edit headings)
+}
+
+pub inline fn each_in_cycle(train: Train, first_arc: Int, visit: fn(Int)) {
+  var heading = first_arc
+  loop {
+    visit(arc_of(heading))
+    heading = next(train, heading)
+    if heading == first_arc { break }
+  }
+}
+
 pub inline fn gap_ahead(train: Train, heading: Heading) -> Int {
   place = train.place_of(heading + 1)
   if place > 0 { place - 1 } else { -place }
@@ -31,25 +47,41 @@ pub inline fn gap_ahead(train: Train, heading: Heading) -> Int {
 pub inline fn leaving(train: Train, gap: Int) -> Heading { train.carriage_at(gap) }
 
 // These have a bit for each of 64 arcs. An arc is broken unless its ends already touch.
-pub data Kinds { broken: u64, oriented: u64 }
+pub data Kinds { broken: u64 = 0, oriented: u64 = 0 }
 
 // Describes the arcs from 64 * index on.
 pub simd fn kinds(train: Train, index: Size) -> Kinds {
   simd512.enable()
-  if train.places.slice(64 * index - 1, 64 * index + 64) is some(places) {
-    return kinds_between(places)
+  with_places(train, index, places => Kinds {
+    broken: masks.bitmask_x64(k => Int(places[k + 1]) - places[k] != 1),
+    oriented: masks.bitmask_x64(k => places[k] ^ places[k + 1] < 0),
+  })
+}
+
+// For each of 64 arcs, these are the arcs on either side of it in its cycle.
+pub data Neighbors { lower: [u32; 64] = [0; 64], higher: [u32; 64] = [0; 64] }
+
+pub simd fn Neighbors.find(edit self, train: Train, index: Size) {
+  var ahead = [i32(0); 64], behind = [i32(0); 64]
+  with_places(train, index, places => {
+    for k in 0..64 { (ahead[k], behind[k]) = (-places[k + 1], places[k]) }
+  })
+
+  look_up_complements(train.carriages, edit ahead)
+  look_up_complements(train.carriages, edit behind)
+  for k in 0..64 {
+    (one, other) = (u32(max(ahead[k], ~ahead[k])), u32(max(behind[k], ~behind[k])))
+    (@lower[k], @higher[k]) = (min(one, other), max(one, other))
+  }
+}
+
+// Passes on the places of the 65 carriages that 64 arcs join.
+inline fn with_places<T: Owned>(train: Train, index: Size, use: fn([i32]) -> T) -> T {
+  if index > 0 and 64 * index + 64 <= train.size() {
+    return use(train.places[64 * index - 1..64 * index + 64])
   }
 
   var places = [i32(0); 65]
   for k in 0..65 { places[k] = i32(train.place_of(64 * index + k)) }
-  kinds_between(places)
-}
-
-inline fn kinds_between(places: [i32]) -> Kinds {
-  require places.size == 65
-
-  Kinds {
-    broken: masks.bitmask_x64(k => Int(places[k + 1]) - places[k] != 1),
-    oriented: masks.bitmask_x64(k => places[k] ^ places[k + 1] < 0),
-  }
+  use(places)
 }

@@ -13,6 +13,25 @@ pub inline fn Bits.add(edit self, number: Int) { @words[number >> 6] |= bit_of(n
 
 pub inline fn Bits.remove(edit self, number: Int) { @words[number >> 6] &= ~bit_of(number) }
 
+pub fn Bits.add_all(edit self, other: Bits) {
+  require other.words.size == @words.size
+
+  for index, edit word in @words { word |= other.words[index] }
+}
+
+// Returns the members in this word that begin or end a run of consecutive ones.
+pub inline fn Bits.run_ends(self, index: Int) -> u64 {
+  word = @words[index]
+  has_previous = (word <<% 1) | ((@words.get(index - 1) else 0) >> 63)
+  has_next = (word >> 1) | ((@words.get(index + 1) else 0) <<% 63)
+  word & ~(has_previous & has_next)
+}
+
+pub fn Bits.last(self) -> Int? {
+  index = try @words.find_last_where(word => word != 0)
+  64 * index + @words[index].bit_width() - 1
+}
+
 // Visits the members in the word at this index, in order.
 pub inline fn each_member(word: u64, index: Int, visit: fn(Int)) {
   var left = word

@@ -1,7 +1,9 @@
 // The breakpoint graph of Hannenhalli and Pevzner, built in linear time. arcs.stet describes it.
+import parallel
 import ./arcs
 import ./cycles
 import ./hurdles { Hurdles }
+import ./landmarks { Landmarks }
 import ./parts { PartCount }
 import ./train { Spin, Train }
 
@@ -14,11 +16,18 @@ pub type Graph {
 pub fn Graph.new(train: Train) -> Graph { Graph.in_parts(train, parts.count_for(train.size())) }
 
 fn Graph.in_parts(train: Train, part_count: PartCount) -> Graph {
-  Graph {
-    gap_count: arcs.count(train),
-    cycle_count: cycles.count(train, part_count),
-    hurdles: hurdles.find(train),
+  landmarks = Landmarks(train, part_count)
+  long = landmarks.long_cycles(train)
+  (found, short_count) = if part_count == 1 {
+    (hurdles.find(train, long.tangle), cycles.count(train, landmarks.reached, 1))
+  } else {
+    parallel.both_complete(
+      () => hurdles.find(train, long.tangle),
+      () => cycles.count(train, landmarks.reached, 4 * part_count),
+    )
   }
+
+  Graph { gap_count: arcs.count(train), cycle_count: long.count + short_count, hurdles: found }
 }
 
 // The fewest spins that sort the train, by Hannenhalli and Pevzner's theorem.

@@ -1,4 +1,5 @@
-import ./samples { handmade, nested_train, random_train, train_of }
+import ./plain_graph
+import ./samples { handmade, nested_train, patchwork_train, random_train, train_of }
 import ./search
 import ./textbook
 
@@ -79,4 +80,29 @@ test "the best spin of a nested train lowers its minimum by exactly one" (
   block_count: BlockCount,
 ) {
   expect is_one_more_than_best_neighbor(nested_train(seed, block_count))
+}
+
+fn Graph.is_plain_graph_of(self, train: Train) -> Bool {
+  plain = plain_graph.Graph(train)
+  @cycle_count == plain.cycle_count
+    and plain.hurdles == List.filled_by(@hurdles.count, index => {
+      gap = @hurdles.gap(index)
+      plain_graph.Hurdle { gap, is_super: @hurdles.supers.has(gap) }
+    })
+}
+
+test "each hurdle and superhurdle is where the plain graph has it" {
+  for example in handmade() { expect Graph(example.train).is_plain_graph_of(example.train) }
+  for seed in 0..3000 {
+    for train in [nested_train(seed, seed % 12), random_train(seed, 1 + seed % 12, 0.05)] {
+      expect Graph(train).is_plain_graph_of(train)
+    }
+  }
+}
+
+type FewParts = Int where 1 <= it <= 4
+
+test "a long train has the plain graph, in any number of parts" (seed: Int, part_count: FewParts) {
+  train = patchwork_train(seed, 3000)
+  expect Graph.in_parts(train, part_count).is_plain_graph_of(train)
 }

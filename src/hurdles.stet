@@ -25,41 +25,70 @@ pub fn Hurdles.is_fortress(self) -> Bool { @count % 2 == 1 and @first_simple() i
 // A component, or as much of one as the sweep knows.
 type Component { first_arc: u32, last_arc: u32, is_oriented: Bool }
 
-pub simd fn find(train: Train) -> Hurdles {
+const outside = Component { first_arc: 0, last_arc: u32.max_value(), is_oriented: true }
+
+inline fn Component.absorb(edit self, later: Component) {
+  @last_arc = max(@last_arc, later.last_arc)
+  @is_oriented |= later.is_oriented
+}
+
+// `tangle` has the arcs of some cycles that are known to be in one component.
+pub simd fn find(train: Train, tangle: Bits?) -> Hurdles {
   var census = Census(arcs.count(train))
+  of_tangle = tangle.map(tangled => component_of(tangled, train)) else outside
 
   // These components have arcs on both sides of the sweep. Each one lies inside the one before it.
-  var open = List<Component>()
+  var outer = List<Component>(), inner = outside
+  var neighbors = arcs.Neighbors {}
   for index in 0..arcs.count(train).ceil_div(64) {
-    kinds = arcs.kinds(train, index)
-    bits.each_member(kinds.broken, index, arc => {
-      (ahead, behind) = (arc_of(arcs.next(train, arc)), arc_of(arcs.next(train, ~arc)))
-      known = Component {
-        first_arc: u32(min(ahead, behind)),
-        last_arc: u32(max(ahead, behind)),
-        is_oriented: kinds.oriented & bits.bit_of(arc) != 0,
+    // It's enough to visit both ends of each run of the tangle's arcs.
+    (tangled, run_ends) = tangle.map(all => (all.words[index], all.run_ends(index))) else (0, 0)
+    kinds = if ~tangled == 0 { arcs.Kinds {} } else { arcs.kinds(train, index) }
+    loose = kinds.broken & ~tangled
+    if loose != 0 { neighbors.find(train, index) }
+
+    bits.each_member(loose | run_ends, index, arc => {
+      known = if tangled & bits.bit_of(arc) != 0 {
+        of_tangle
+      } else {
+        Component {
+          first_arc: neighbors.lower[arc & 63],
+          last_arc: neighbors.higher[arc & 63],
+          is_oriented: kinds.oriented & bits.bit_of(arc) != 0,
+        }
       }
 
       census.pass(arc)
-      component = join(edit open, arc, known)
-      if arc < component.last_arc { open.push(component) } else { census.add(component, train) }
+      if known.first_arc >= arc {
+        outer.push(replace(edit inner, Component { ..known, first_arc: u32(arc) }))
+        return
+      }
+
+      // Whatever has begun since this arc's component did, and hasn't ended, interleaves with it.
+      inner.absorb(known)
+      while inner.first_arc > known.first_arc {
+        begun_since = replace(edit inner, outer.pop() else panic("`outside` begins first"))
+        inner.absorb(begun_since)
+      }
+
+      if inner.last_arc == arc {
+        census.add(replace(edit inner, outer.pop() else panic("`outside` never ends")), train)
+      }
     })
   }
 
   census.finish()
 }
 
-// Whatever has begun since this arc's component did, and hasn't ended, interleaves with it.
-inline fn join(edit open: List<Component>, arc: Int, known: Component) -> Component {
-  var joined = Component { ..known, first_arc: u32(arc) }
-  while joined.first_arc > known.first_arc {
-    outer = open.pop() else panic("a component stays open until its last arc")
-    joined.first_arc = outer.first_arc
-    joined.last_arc = max(joined.last_arc, outer.last_arc)
-    joined.is_oriented |= outer.is_oriented
+fn component_of(tangle: Bits, train: Train) -> Component {
+  var is_oriented = false
+  for index, word in tangle.words {
+    is_oriented = word & arcs.kinds(train, index).oriented != 0
+    if is_oriented { break }
   }
 
-  joined
+  (some(first), some(last)) = (tangle.nth(0), tangle.last()) else panic("a tangle isn't empty")
+  Component { first_arc: u32(first), last_arc: u32(last), is_oriented }
 }
 
 // A stuck component. A bay is a space between two of its arcs that has other stuck ones in it.

@@ -12,18 +12,34 @@ pub inline fn look_up(row: [i32], key: Int) -> Int {
   (Int(value) ^ sign) - sign
 }
 
-// Replaces each key with its value. The reads overlap, which matters once the row outgrows a cache.
-pub simd fn look_up_all(row: [i32], edit keys: [i32]) {
-  require 1 <= row.size < 1 << 30
+// Replaces each key with the value of ~key, which is -(key + 1). The reads overlap, which matters
+// once the row outgrows a cache.
+pub simd fn look_up_complements(row: [i32], edit keys: [i32]) {
+  require 1 <= row.size < 1 << 30, keys.size % 16 == 0
 
   simd.enable_gathers()
   simd512.enable()
   last = u32(row.size - 1)
-  for edit key in keys {
-    // This is |key| - 1, which for 0 wraps around to beyond the row.
-    at = u32.wrap(if key < 0 { ~key } else { key - 1 })
-    value = row[min(at, last)]
-    key = if at > last { key } else if key < 0 { -value } else { value }
+  for group in 0..keys.size / 16 {
+    edit lanes = keys[16 * group..16 * group + 16]
+    var at = [u32(0); 16], values = [i32(0); 16], negatives = [i32(0); 16]
+
+    // This is |~key| - 1, which for 0 wraps around to beyond the row.
+    for k in 0..16 {
+      at[k] = u32.wrap(max(lanes[k], ~lanes[k]) + (lanes[k] >> 31))
+    }
+
+    for k in 0..16 { values[k] = row[Int(min(at[k], last))] }
+    for k in 0..16 { negatives[k] = -values[k] }
+    for k in 0..16 {
+      lanes[k] = if at[k] > last {
+        ~lanes[k]
+      } else if lanes[k] < 0 {
+        values[k]
+      } else {
+        negatives[k]
+      }
+    }
   }
 }
 

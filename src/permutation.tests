@@ -8,9 +8,9 @@ test "the inverse undoes the row, in any number of parts" (
   part_count: PartCount,
 ) {
   row = random_train(seed, size, 0.5).carriages
-  keys = List.filled_by(2 * size + 3, at => i32(at - size - 1))
-  var values = keys.map(key => i32(look_up(row, key)))
-  look_up_all(inverse(row, part_count), edit values)
+  keys = List.filled_by((2 * size + 3).round_up(16), at => i32(at - size - 1))
+  var values = keys.map(key => ~i32(look_up(row, key)))
+  look_up_complements(inverse(row, part_count), edit values)
   expect values == keys
 }
 

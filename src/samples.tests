@@ -22,17 +22,20 @@ pub fn nested_train(seed: Int, block_count: Size) -> Train {
   var rng = random.new(seed), row: List<Int> = [1]
   for _ in 0..block_count {
     block = blocks[rng.below(if rng.chance(0.7) { 3 } else { blocks.size })]
-    host = 1 + rng.below(row.size)
-    added = block.size + 1
-    inserted = [host] + block.map(x => x + x.sign() * host) + [host + added]
-    row = row.flat_map(x => {
-      if x == host { return inserted }
-      if x == -host { return inserted.reversed().map(y => -y) }
-      [if x.abs() > host { x + x.sign() * added } else { x }]
-    })
+    row = with_block_inside(row, 1 + rng.below(row.size), block)
   }
 
   train_of(row.map(x => Carriage(x)))
+}
+
+fn with_block_inside(row: [Int], host: Int, block: [Int]) -> List<Int> {
+  added = block.size + 1
+  inserted = [host] + block.map(x => x + x.sign() * host) + [host + added]
+  row.flat_map(x => {
+    if x == host { return inserted }
+    if x == -host { return inserted.reversed().map(y => -y) }
+    [if x.abs() > host { x + x.sign() * added } else { x }]
+  })
 }
 
 // The fortresses and near misses below are made by hand from this tower. Its 4 3 is a hurdle, and
@@ -97,4 +100,24 @@ fn fortress(parts: [List<i32>], minimum: Int) -> Handmade {
 
 fn near_miss(parts: [List<i32>], minimum: Int) -> Handmade {
   Handmade { train: side_by_side(parts), minimum, is_fortress: false }
+}
+
+// Sets shuffled stretches, sorted ones and handmade parts beside and inside each other, so that
+// long cycles and several hurdles come together.
+pub fn patchwork_train(seed: Int, longest_patch: Size) -> Train {
+  var rng = random.new(seed), row: List<Int> = [1]
+  for _ in 0..=rng.below(6) {
+    size = 1 + rng.below(if rng.chance(0.4) { longest_patch } else { 8 })
+    patch = match rng.below(6) {
+      0 => List.filled_by(size, at => i32(at + 1))
+      1 => tower
+      2 => random_train(rng.below(1 << 30), size, 0.5).carriages
+      else => random_train(rng.below(1 << 30), size, 0.0).carriages
+    }
+
+    host = if rng.chance(0.3) { 1 } else { 1 + rng.below(row.size) }
+    row = with_block_inside(row, host, patch.map(x => Int(x)))
+  }
+
+  train_of(row.map(x => Carriage(x)))
 }
