@@ -8,7 +8,7 @@
 // ends then brings them together, and splits their cycle in two.
 import masks
 import cpu/simd512
-import ./permutation { look_up_complements }
+import ./permutation { look_up_complements, with_values }
 import ./train { Train }
 
 // An arc and a way along it. Arc k is k on the way to carriage k + 1, and ~k on the way back.
@@ -52,7 +52,7 @@ pub data Kinds { broken: u64 = 0, oriented: u64 = 0 }
 // Describes the arcs from 64 * index on.
 pub simd fn kinds(train: Train, index: Size) -> Kinds {
   simd512.enable()
-  with_places(train, index, places => Kinds {
+  with_values(train.places, 64 * index, 65, places => Kinds {
     broken: masks.bitmask_x64(k => Int(places[k + 1]) - places[k] != 1),
     oriented: masks.bitmask_x64(k => places[k] ^ places[k + 1] < 0),
   })
@@ -63,7 +63,7 @@ pub data Neighbors { lower: [u32; 64] = [0; 64], higher: [u32; 64] = [0; 64] }
 
 pub simd fn Neighbors.find(edit self, train: Train, index: Size) {
   var ahead = [i32(0); 64], behind = [i32(0); 64]
-  with_places(train, index, places => {
+  with_values(train.places, 64 * index, 65, places => {
     for k in 0..64 { (ahead[k], behind[k]) = (-places[k + 1], places[k]) }
   })
 
@@ -73,15 +73,4 @@ pub simd fn Neighbors.find(edit self, train: Train, index: Size) {
     (one, other) = (u32(max(ahead[k], ~ahead[k])), u32(max(behind[k], ~behind[k])))
     (@lower[k], @higher[k]) = (min(one, other), max(one, other))
   }
-}
-
-// Passes on the places of the 65 carriages that 64 arcs join.
-inline fn with_places<T: Owned>(train: Train, index: Size, use: fn([i32]) -> T) -> T {
-  if index > 0 and 64 * index + 64 <= train.size() {
-    return use(train.places[64 * index - 1..64 * index + 64])
-  }
-
-  var places = [i32(0); 65]
-  for k in 0..65 { places[k] = i32(train.place_of(64 * index + k)) }
-  use(places)
 }

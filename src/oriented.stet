@@ -3,72 +3,189 @@
 // Any oriented arc's spin adds a cycle, but it may also make a hurdle. Bergeron showed that it
 // never does if it leaves as many oriented arcs as any other would ("A very elementary presentation
 // of the Hannenhalli-Pevzner theory", 2001). A spin flips the orientation of just the arcs that
-// cross its own, so one sweep can score every arc without trying any, in O(n log n) time.
+// cross its own, so one sweep can score every arc without trying any.
+//
+// An arc's gain is what flipping it adds to the number of oriented arcs, and its score is the total
+// gain of the arcs that cross it. Its ends are points: gap g has the point 2g on its left side, and
+// 2g + 1 on its right.
+//
+// Each point that the sweep has passed weighs its arc's gain. When an arc ends, its left point's
+// weight is negated, so that the two cancel. The weights between an arc's ends then add up to its
+// score. The sweep takes a block of points at a time, and a rough sum rules out most of the arcs.
+import masks
+import parallel
+import cpu/simd512
+import ./arcs
+import ./bits
 import ./breakpoint_graph { spin_between }
+import ./parts { PartCount }
+import ./permutation { look_up_complements, with_values }
 import ./train { Spin, Train }
+import ./weights { BlockBits, Weights }
 
-// Gap g has the point 2g on its left side and 2g + 1 on its right.
-fn partner_of(train: Train, point: Int) -> Int {
-  carriage = train.carriage_at((point + 1) / 2)
-  place = train.place_of(if point % 2 == 0 { carriage + 1 } else { 1 - carriage })
-  if place > 0 { 2 * place - 1 } else { -2 * place }
-}
+pub data Arc { left: Int, right: Int, score: Int }
 
-fn is_oriented(point: Int, partner: Int) -> Bool { (point ^ partner) & 1 == 0 }
+// Returns none if no arc is oriented. Of those with the best score, it takes the first to end.
+pub fn best_spin(train: Train, part_count: PartCount) -> Spin? {
+  block_bits = block_bits_for(train)
 
-// Returns none if no arc is oriented.
-pub fn best_spin(train: Train) -> Spin? {
-  point_count = 2 * (train.size() + 1)
+  // More arcs end near the train's end, so the later parts have fewer blocks.
+  bounds = List.filled_by(part_count + 1, part => {
+    block_count(train, block_bits) * part * (4 * part_count - part) / (3 * part_count * part_count)
+  })
 
-  // An arc's gain is what flipping it adds to the number of oriented arcs, and its score is the
-  // total gain of the arcs that cross it. Those have exactly one end between its own ends.
-  var gain_before = List.filled(point_count, i32(0)), gain_so_far = 0
-  var closed = PrefixSums(point_count), closed_gain = 0
-  var best: Spin? = none, best_score = Int.min_value()
-  for point in 0..point_count {
-    partner = partner_of(train, point)
-    gain = if is_oriented(point, partner) { -1 } else { 1 }
-    gain_before[point] = i32(gain_so_far)
-
-    if partner < point {
-      if is_oriented(point, partner) {
-        ends_inside = gain_so_far - gain_before[partner + 1]
-        arcs_inside = closed_gain - closed.sum_below(partner)
-        score = ends_inside - 2 * arcs_inside
-        if score > best_score {
-          (best, best_score) = (spin_between(point / 2, partner / 2), score)
-        }
-      }
-
-      closed.add(partner, i32(gain))
-      closed_gain += gain
+  openings = opening_weights(train, block_bits, bounds[1..part_count])
+  bests = parallel.filled_by(part_count, part => {
+    var weights = Weights(block_bits, bounds[part + 1])
+    for index in 0..bounds[part] << (block_bits - 6) {
+      weights.push(openings[index * (part_count - 1) + part - 1])
     }
 
-    gain_so_far += gain
-  }
+    best_arc(train, block_bits, bounds[part], bounds[part + 1], edit weights)
+  })
 
-  best
+  best = try bests.filter_map(arc => arc).max_by(arc => (arc.score, -arc.right))
+  spin_between(best.left / 2, best.right / 2)
 }
 
-// A Fenwick tree. Node i has the sum of the items from i & (i + 1) to i.
-type PrefixSums { nodes: List<i32> }
+// Adding up the blocks after each one takes linear time in all, if their size goes with the square
+// root of the train's. So does the spread of the scores, which the rough sums have to be within.
+fn block_bits_for(train: Train) -> BlockBits { ((train.size().bit_width() - 1) / 2).clamp(6, 14) }
 
-fn PrefixSums.new(size: Size) -> PrefixSums { PrefixSums { nodes: List.filled(size, i32(0)) } }
+fn block_count(train: Train, block_bits: BlockBits) -> Size {
+  (2 * arcs.count(train)).ceil_div(1 << block_bits)
+}
 
-fn PrefixSums.add(edit self, index: Size, amount: i32) {
-  var node: Int = index
-  while node < @nodes.size {
-    @nodes[node] += amount
-    node |= node + 1
+// Returns the weights as the sweep would have them at the start of each of these blocks. For every
+// 64 points in turn, there's a word for each start.
+fn opening_weights(train: Train, block_bits: BlockBits, starts: [Int]) -> List<u64> {
+  blocks_before = starts.last() else return []
+  per_block = starts.size << (block_bits - 6)
+  var openings = List.filled(blocks_before * per_block, u64(0))
+  openings.parallel_chunks(16 * per_block, (first, edit words) => {
+    var block = Block(block_bits)
+    for at in 0..words.size / per_block {
+      block.load(train, first / per_block + at)
+      block.write_weights(starts, edit words.chunk(at, per_block))
+    }
+  })
+
+  openings
+}
+
+simd fn best_arc(
+  train: Train,
+  block_bits: BlockBits,
+  first: Size,
+  end: Size,
+  edit weights: Weights,
+) -> Arc? {
+  simd512.enable()
+  var block = Block(block_bits), best = Arc { left: 0, right: 0, score: Int.min_value() }
+  for number in first..end {
+    block.load(train, number)
+    has_oriented = block.groups.any(group => group.ending & group.oriented != 0)
+    if has_oriented and weights.add_up() + 3 * block.size() / 2 > best.score {
+      for index, group in block.groups {
+        bits.each_member(group.ending & group.oriented, index, offset => {
+          left = Int(block.partners[offset])
+          if left < block.start and weights.most_after(left) + offset <= best.score { return }
+          before_block = if left < block.start { weights.sum_after(left) } else { 0 }
+          if before_block + offset <= best.score { return }
+          score = before_block + block.sum_between(left, offset)
+          if score > best.score { best = Arc { left, right: block.start + offset, score } }
+        })
+      }
+    }
+
+    block.pass(edit weights)
+  }
+
+  if best.right > 0 { best } else { none }
+}
+
+// `partners` has the other end of each point's arc, for the points from `start` on.
+type Block { start: Size = 0, partners: List<i32>, groups: List<Group> }
+
+// These have a bit for each of 64 points, and describe its arc.
+type Group { oriented: u64 = 0, ending: u64 = 0, unbroken: u64 = 0 }
+
+fn Block.new(block_bits: BlockBits) -> Block {
+  size = 1 << block_bits
+  Block { partners: List.filled(size, 0), groups: List.filled(size / 64, Group {}) }
+}
+
+fn Block.size(self) -> Size { @partners.size }
+
+// Beyond the train, the arcs are unbroken.
+simd fn Block.load(edit self, train: Train, number: Size) {
+  simd512.enable()
+  @start = number * @size()
+  find_partners(train, @start / 2, edit @partners)
+  for index, edit group in @groups {
+    (partners, first) = (@partners.chunk(index, 64), i32(@start + 64 * index))
+    group = Group {
+      oriented: masks.bitmask_x64(k => partners[k] & 1 == 0) ^ 0xaaaa_aaaa_aaaa_aaaa,
+      ending: masks.bitmask_x64(k => partners[k] < first | i32(k)),
+      unbroken: masks.bitmask_x64(k => partners[k] ^ 1 == first | i32(k)),
+    }
   }
 }
 
-fn PrefixSums.sum_below(self, index: Size) -> Int {
-  var sum = 0, end: Int = index
-  while end > 0 {
-    sum += @nodes[end - 1]
-    end &= end - 1
+inline fn find_partners(train: Train, first_gap: Size, edit partners: [i32]) {
+  // Start with the headings that leave each gap by its two sides.
+  with_values(train.carriages, first_gap, partners.size / 2 + 1, all_carriages => {
+    for group in 0..partners.size / 32 {
+      carriages = all_carriages[16 * group..16 * group + 17]
+      edit headings = partners.chunk(group, 32)
+      var negatives = [i32(0); 16]
+      for k in 0..16 { negatives[k] = -carriages[k + 1] }
+      for k in 0..16 {
+        (headings[2 * k], headings[2 * k + 1]) = (carriages[k], negatives[k])
+      }
+    }
+  })
+
+  // A signed place is one end of a carriage, and its zigzag code is that end's point.
+  look_up_complements(train.places, edit partners)
+  for edit place in partners { place = (place <<% 1) ^ (place >> 31) }
+}
+
+// Moves the sweep from the block's start to its end.
+simd fn Block.pass(self, edit weights: Weights) {
+  for index, group in @groups {
+    weights.push(group.oriented | (group.unbroken & ~group.ending))
+    weights.negate(@partners.chunk(index, 64), group.ending & ~group.unbroken)
+  }
+}
+
+// Returns what the block's points between an arc's ends will weigh when the arc ends, at `offset`.
+inline fn Block.sum_between(self, left: Int, offset: Int) -> Int {
+  var sum = 0
+  first = max(left + 1 - @start, 0)
+  left_point = i32(left)
+  for index in first / 64..=offset / 64 {
+    (group, partners) = (@groups[index], @partners.chunk(index, 64))
+    var between = u64.max_value()
+    if index == first / 64 { between &= ~(bits.bit_of(first) - 1) }
+    if index == offset / 64 { between &= bits.bit_of(offset) - 1 }
+
+    // Of an arc that's inside this one, it's as good to negate the right point as the left.
+    negative = group.oriented ^ (group.ending & masks.bitmask_x64(k => partners[k] > left_point))
+    sum += between.count_ones() - 2 * (between & negative).count_ones()
   }
 
   sum
+}
+
+simd fn Block.write_weights(self, starts: [Int], edit words: [u64]) {
+  simd512.enable()
+  for index, group in @groups {
+    partners = @partners.chunk(index, 64)
+    for at, start in starts {
+      point = i32(start * @size())
+      negated = ~group.ending & masks.bitmask_x64(k => partners[k] < point)
+      words[index * starts.size + at] = group.oriented ^ negated
+    }
+  }
 }

@@ -1,5 +1,6 @@
-import ./plain_graph { Graph }
-import ./samples { random_train, train_of }
+import ./plain_graph { Graph, is_oriented }
+import ./plain_solver
+import ./samples { patchwork_train, random_train, train_of }
 
 type ShortSize = Int where 1 <= it <= 40
 
@@ -17,19 +18,19 @@ test "the sweep finds a spin that's as good as trying each one does" (seed: Int,
   train = random_train(seed, size, 0.3)
   graph = Graph(train)
   most = oriented_points(graph).map(point => oriented_after(train, graph.spin_of(point))).max()
-  expect best_spin(train).map(spin => oriented_after(train, spin)) == most
+  expect best_spin(train, 1).map(spin => oriented_after(train, spin)) == most
 }
 
 test "a train that all faces forward has no oriented arc" {
-  expect best_spin(train_of([3, 1, 2])) is none
+  expect best_spin(train_of([3, 1, 2]), 1) is none
 }
 
-test "prefix sums agree with a plain list" (additions: List<(u8, i8)>, index: u8) {
-  var sums = PrefixSums(256), plain = List.filled(256, 0)
-  for (at, amount) in additions {
-    sums.add(at, amount)
-    plain[at] += amount
-  }
+type FewParts = Int where 1 <= it <= 5
 
-  expect sums.sum_below(index) == plain[..index].sum()
+test "a long train gets the plain sweep's spin, in any number of parts" (
+  seed: Int,
+  part_count: FewParts,
+) {
+  train = patchwork_train(seed, 2000)
+  expect best_spin(train, part_count) == plain_solver.best_spin(Graph(train))
 }

@@ -12,6 +12,21 @@ pub inline fn look_up(row: [i32], key: Int) -> Int {
   (Int(value) ^ sign) - sign
 }
 
+// Passes on the values of `count` keys in a row.
+pub inline fn with_values<T: Owned>(
+  row: [i32],
+  first_key: Size,
+  count: Size,
+  use: fn([i32]) -> T,
+) -> T {
+  if first_key > 0 and first_key - 1 + count <= row.size {
+    return use(row[first_key - 1..][..count])
+  }
+
+  values = List.filled_by(count, k => i32(look_up(row, first_key + k)))
+  use(values[..count])
+}
+
 // Replaces each key with the value of ~key, which is -(key + 1). The reads overlap, which matters
 // once the row outgrows a cache.
 pub simd fn look_up_complements(row: [i32], edit keys: [i32]) {

@@ -4,6 +4,7 @@
 import ./arcs
 import ./breakpoint_graph { Graph, spin_between }
 import ./oriented
+import ./parts
 import ./train { Spin, Train, is_in_order, replayed }
 
 pub fn minimum(train: Train) -> Int { Graph(train).minimum() }
@@ -44,7 +45,8 @@ pub fn solve(train: Train) -> List<Spin> {
 fn choose_spin(train: Train, graph: Graph) -> Spin {
   hurdles = graph.hurdles
   if hurdles.count == 0 {
-    return oriented.best_spin(train) else panic("an unsorted train has a hurdle or an oriented arc")
+    return oriented.best_spin(train, parts.count_for(train.size()))
+      else panic("an unsorted train has a hurdle or an oriented arc")
   }
 
   if hurdles.count % 2 == 1 and hurdles.first_simple() is some(gap) {
