@@ -11,12 +11,23 @@ pub type Graph {
   pub readonly gap_count: Int,
   pub readonly cycle_count: Int,
   pub readonly hurdles: Hurdles,
+  landmarks: Landmarks,
 }
 
 pub fn Graph.new(train: Train) -> Graph { Graph.in_parts(train, parts.count_for(train.size())) }
 
 fn Graph.in_parts(train: Train, part_count: PartCount) -> Graph {
-  landmarks = Landmarks(train, part_count)
+  Graph.of_landmarks(train, Landmarks(train, part_count), part_count)
+}
+
+// Spins this graph's train, and returns its new graph.
+pub fn Graph.after(take self, edit train: Train, spin: Spin) -> Graph {
+  var landmarks = take @landmarks
+  landmarks.spin(edit train, spin)
+  Graph.of_landmarks(train, landmarks, parts.count_for(train.size()))
+}
+
+fn Graph.of_landmarks(train: Train, take landmarks: Landmarks, part_count: PartCount) -> Graph {
   long = landmarks.long_cycles(train)
   (found, short_count) = if part_count == 1 {
     (hurdles.find(train, long.tangle), cycles.count(train, landmarks.reached, 1))
@@ -27,7 +38,12 @@ fn Graph.in_parts(train: Train, part_count: PartCount) -> Graph {
     )
   }
 
-  Graph { gap_count: arcs.count(train), cycle_count: long.count + short_count, hurdles: found }
+  Graph {
+    gap_count: arcs.count(train),
+    cycle_count: long.count + short_count,
+    hurdles: found,
+    landmarks,
+  }
 }
 
 // The fewest spins that sort the train, by Hannenhalli and Pevzner's theorem.

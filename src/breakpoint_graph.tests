@@ -106,3 +106,13 @@ test "a long train has the plain graph, in any number of parts" (seed: Int, part
   train = patchwork_train(seed, 3000)
   expect Graph.in_parts(train, part_count).is_plain_graph_of(train)
 }
+
+test "a graph keeps up with any spins" (seed: Int, picks: [(u16, u16); 3]) {
+  var train = patchwork_train(seed, 1500), graph = Graph(train)
+  for (one, other) in picks {
+    start = Int(one) % train.size()
+    graph =
+      graph.after(edit train, Spin { start, end: start + 1 + Int(other) % (train.size() - start) })
+    expect graph.is_plain_graph_of(train)
+  }
+}

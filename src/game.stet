@@ -29,7 +29,7 @@ pub fn Game.is_over(self) -> Bool { @has_quit or @is_solved() }
 pub fn Game.answer(edit self, line: Str) -> Text {
   match line.trim() {
     "" | "help" => instructions
-    "hint" => messages.hint(@train(), solver.hint(@train()), solver.minimum(@train()))
+    "hint" => messages.hint(@train())
     "check" => messages.outcome(@verdict())
     "undo" => if @spins.pop() is none {
       "There's nothing to undo.\n"

@@ -8,7 +8,7 @@ import cpu/simd512
 import ./arcs { Heading, arc_of }
 import ./bits { Bits }
 import ./parts { PartCount }
-import ./train { Train }
+import ./train { Spin, Train }
 
 const block_bits = 7
 
@@ -59,6 +59,36 @@ pub fn Landmarks.new(train: Train, part_count: PartCount) -> Landmarks {
   var reached = (walkers.pop() else panic("there's a walker for each part")).reached
   for walker in walkers { reached.add_all(walker.reached) }
   Landmarks { links, reached }
+}
+
+// Spins the train, and walks again just the legs that went through the two gaps that it broke.
+pub fn Landmarks.spin(edit self, edit train: Train, spin: Spin) {
+  var loose_exits = List<Int>()
+  for gap in [spin.start, spin.end] {
+    for heading in [train.carriage_at(gap), -train.carriage_at(gap + 1)] {
+      if walk_to_landmark(train, heading, arc => @reached.remove(arc)) is some(exit) {
+        loose_exits.push(exit)
+      }
+    }
+  }
+
+  train.spin(spin)
+  for exit in loose_exits {
+    far_exit = walk_to_landmark(train, arcs.next(train, heading_of(exit)), arc => @reached.add(arc))
+    @links[exit] = u32(far_exit else panic("a cycle leads back to its landmark"))
+  }
+}
+
+// Visits the arcs up to and including the next landmark, and returns its exit on this side. Returns
+// none if the cycle has no landmark.
+fn walk_to_landmark(train: Train, start: Heading, visit: fn(Int)) -> Int? {
+  var heading = start
+  loop {
+    visit(arc_of(heading))
+    if is_landmark(u32(arc_of(heading))) { return exit_of(~heading) }
+    heading = arcs.next(train, heading)
+    if heading == start { return none }
+  }
 }
 
 type Walker { reached: Bits, legs: List<(u32, u32)> = [] }

@@ -119,8 +119,8 @@ fn run(command: Command) -> u8 {
     }
     :hint(carriages, attempt) => {
       train = read_train(carriages)
-      reached = train.after(read_spins(attempt, train))
-      print(messages.hint(reached, solver.hint(reached), solver.minimum(reached)))
+      spins = read_spins(attempt, train)
+      print(messages.hint(train.after(spins)))
     }
     :solve(carriages) => {
       train = read_train(carriages)

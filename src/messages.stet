@@ -3,6 +3,7 @@ import ./breakpoint_graph { Graph }
 import ./drawing
 import ./notation { Mistake, spin_text, spins_text }
 import ./referee { Verdict }
+import ./solver { Hint }
 import ./train { Refusal, Spin, Train }
 
 // A longer train's drawings would bury the answer, so they're left out unless they're asked for.
@@ -53,15 +54,16 @@ pub fn solution(train: Train, spins: [Spin]) -> Text {
   text + "\nIn order:\n{drawing.draw(current)}"
 }
 
-pub fn hint(train: Train, next: Spin?, minimum: Int) -> Text {
-  spin = next else return "The train is already in order.\n"
-  rest = if minimum == 1 { "That's the last one" } else { "Then it takes {minimum - 1} more" }
-  "Spin {spin_text(spin)}. {rest}.\n{illustration(train, spin)}"
+pub fn hint(take train: Train) -> Text {
+  // Finding the hint uses the train up, so only one that's short enough to draw is copied.
+  drawn: Train? = if train.size() > max_illustrated { none } else { train }
+  Hint { spin, spins_left } = solver.hint(train) else return "The train is already in order.\n"
+  rest = if spins_left == 0 { "That's the last one" } else { "Then it takes {spins_left} more" }
+  picture = drawn.map(short => drawing.draw(short, spin)) else ""
+  "Spin {spin_text(spin)}. {rest}.\n{picture}"
 }
 
-pub fn outcome(verdict: Verdict) -> Text {
-  "{score(verdict)}\n{illustration(verdict.reached, none)}"
-}
+pub fn outcome(verdict: Verdict) -> Text { "{score(verdict)}\n{illustration(verdict.reached)}" }
 
 fn score(verdict: Verdict) -> Text {
   made = verdict.spins_made.with_noun("spin")
@@ -75,6 +77,6 @@ fn score(verdict: Verdict) -> Text {
   "Not in order after {made}. It takes {verdict.spins_left} more, {pace} the minimum of {verdict.fewest}."
 }
 
-fn illustration(train: Train, spin: Spin?) -> Text {
-  if train.size() > max_illustrated { "" } else { drawing.draw(train, spin) }
+fn illustration(train: Train) -> Text {
+  if train.size() > max_illustrated { "" } else { drawing.draw(train) }
 }

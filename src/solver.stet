@@ -9,15 +9,23 @@ import ./train { Spin, Train, is_in_order, replayed }
 
 pub fn minimum(train: Train) -> Int { Graph(train).minimum() }
 
-// Returns the first spin of a shortest solution, or none if the train is sorted.
-pub fn hint(train: Train) -> Spin? {
-  claim (result is none) == is_in_order(train.row())
-  claim if result is some(spin) { minimum(train.after([spin])) == minimum(train) - 1 }
+// The first spin of a shortest solution, and the minimum after it.
+pub data Hint { spin: Spin, spins_left: Int }
+
+// Returns none if the train is sorted. The hint is tried on the train itself, to save a copy.
+pub fn hint(take train: Train) -> Hint? {
+  claim (result is none) == is_in_order((old train).row())
+  claim if result is some(found) { found.spins_left == minimum(old train) - 1 }
+  tested claim if result is some(found) {
+    minimum((old train).after([found.spin])) == minimum(old train) - 1
+  }
 
   if train.is_sorted() { return none }
-  spin = choose_spin(train, Graph(train))
-  if minimum(train.after([spin])) != minimum(train) - 1 { panic("the hint would waste a spin") }
-  spin
+  graph = Graph(train)
+  spin = choose_spin(train, graph)
+  spins_left = graph.minimum() - 1
+  if graph.after(edit train, spin).minimum() != spins_left { panic("the hint would waste a spin") }
+  Hint { spin, spins_left }
 }
 
 pub fn solve(train: Train) -> List<Spin> {
@@ -30,9 +38,8 @@ pub fn solve(train: Train) -> List<Spin> {
     invariant spins.size <= total and current.row() == replayed(train.row(), spins)
 
     spin = choose_spin(current, graph)
-    current.spin(spin)
+    graph = graph.after(edit current, spin)
     spins.push(spin)
-    graph = Graph(current)
     if graph.minimum() != total - spins.size { panic("the solution would waste a spin") }
   }
 

@@ -1,5 +1,5 @@
 import ./plain_solver
-import ./samples { handmade, nested_train, random_train, train_of }
+import ./samples { handmade, nested_train, patchwork_train, random_train, train_of }
 import ./search
 
 type ShortSize = Int where 1 <= it <= 60
@@ -20,7 +20,7 @@ test "every hint for up to 5 carriages leads one spin closer, by exhaustive sear
   for row, spins in fewest {
     train = train_of(row)
     match hint(train) {
-      some(spin) => expect fewest.get(train.after([spin]).carriages) == spins - 1
+      some(found) => expect fewest.get(train.after([found.spin]).carriages) == spins - 1
       none => expect spins == 0
     }
   }
@@ -45,4 +45,9 @@ test "nested trains include fortresses, which are solved too" {
   fortresses = trains.filter(train => Graph(train).is_fortress())
   expect fortresses.size >= 20
   for train in fortresses { expect sorts_in(train, minimum(train)) }
+}
+
+test "a long train gets the plain solver's hint" (seed: Int) {
+  train = patchwork_train(seed, 2000)
+  expect hint(train)?.spin == plain_solver.hint(train)
 }

@@ -13,6 +13,7 @@ pub type Carriage = i32
 pub type Train { pub readonly carriages: List<Carriage>, pub readonly places: List<i32> }
   claim 1 <= @carriages.size <= max_carriages
   tested claim is_complete(@carriages)
+  tested claim are_places_of(@places, @carriages)
 
 // The stretch that goes on the turntable. Its indexes count from 0, and it excludes `end`.
 pub data Spin { start: Size, end: Size } where start < end
@@ -25,6 +26,12 @@ spec fn is_complete(carriages: [Carriage]) -> Bool {
     and every i in 0..carriages.size {
       every j in 0..i { number_of(carriages[j]) != number_of(carriages[i]) }
     }
+}
+
+spec fn are_places_of(places: [i32], carriages: [Carriage]) -> Bool {
+  places.size == carriages.size and every at, carriage in carriages {
+    places.get(number_of(carriage) - 1) is some(place) and place == Int(carriage).sign() * (at + 1)
+  }
 }
 
 spec fn number_of(carriage: Int) -> Int {
