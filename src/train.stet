@@ -126,8 +126,8 @@ pub fn Train.spin(edit self, spin: Spin) {
   require spin.end <= @size()
   claim @row() == spun((old self).row(), spin)
 
-  turn_around(edit @carriages, spin)
   part_size = parts.size_of_each(@size(), parts.count_for(@size()))
+  turn_around(edit @carriages, spin)
   @places.parallel_chunks(part_size, (_, edit part) => move_places(edit part, spin))
 }
 
