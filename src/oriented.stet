@@ -23,7 +23,7 @@ import ./permutation { look_up_complements, with_values }
 import ./train { Spin, Train }
 import ./weights { BlockBits, Weights }
 
-pub data Arc { left: Int, right: Int, score: Int }
+type Arc { left: Int, right: Int, score: Int }
 
 // Returns none if no arc is oriented. Of those with the best score, it takes the first to end.
 pub fn best_spin(train: Train, part_count: PartCount) -> Spin? {
@@ -102,6 +102,30 @@ simd fn best_arc(
   }
 
   if best.right > 0 { best } else { none }
+}
+
+// Returns each arc's score. Nothing is ruled out here, so the smallest blocks are the quickest.
+pub simd fn all_scores(train: Train) -> List<i16> {
+  require train.size() <= i16.max_value()
+
+  simd512.enable()
+  var scores = List.filled(arcs.count(train), i16(0))
+  block_bits = 6
+  var weights = Weights(block_bits, block_count(train, block_bits)), block = Block(block_bits)
+  for number in 0..block_count(train, block_bits) {
+    block.load(train, number)
+    _ = weights.add_up()
+    bits.each_member(block.groups[0].ending & ~block.groups[0].unbroken, 0, offset => {
+      left = Int(block.partners[offset])
+      before_block = if left < block.start { weights.sum_after(left) } else { 0 }
+      heading = train.carriage_at((left + 1) / 2) * (1 - 2 * (left & 1))
+      scores[arcs.arc_of(heading)] = i16(before_block + block.sum_between(left, offset))
+    })
+
+    block.pass(edit weights)
+  }
+
+  scores
 }
 
 // `partners` has the other end of each point's arc, for the points from `start` on.

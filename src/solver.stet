@@ -1,10 +1,11 @@
 // Sorts a train by picking, again and again, a spin that lowers its minimum by one.
 //
-// The theory behind the choice isn't proved here, so each spin is checked before it's given out.
+// The theory behind the choice isn't proved here, so each answer is checked before it's given out.
 import ./arcs
 import ./breakpoint_graph { Graph, spin_between }
 import ./oriented
 import ./parts
+import ./scoreboard
 import ./train { Spin, Train, is_in_order, replayed }
 
 pub fn minimum(train: Train) -> Int { Graph(train).minimum() }
@@ -32,18 +33,27 @@ pub fn solve(train: Train) -> List<Spin> {
   claim is_in_order(replayed(train.row(), result))
   claim result.size == minimum(train)
 
-  var current = train, graph = Graph(train), spins = List<Spin>()
+  graph = Graph(train)
   total = graph.minimum()
-  while spins.size < total {
-    invariant spins.size <= total and current.row() == replayed(train.row(), spins)
+  spins = choose_spins(train, graph)
+  if spins.size != total { panic("the solution would waste a spin") }
+  if not train.after(spins).is_sorted() { panic("the solution doesn't sort the train") }
+  spins
+}
 
-    spin = choose_spin(current, graph)
-    graph = graph.after(edit current, spin)
+fn choose_spins(take train: Train, take graph: Graph) -> List<Spin> {
+  var spins = List<Spin>()
+  for _ in 0..graph.minimum() {
+    if graph.hurdles.count == 0 and train.size() <= scoreboard.max_carriages {
+      scoreboard.solve(train, edit spins)
+      break
+    }
+
+    spin = choose_spin(train, graph)
+    graph = graph.after(edit train, spin)
     spins.push(spin)
-    if graph.minimum() != total - spins.size { panic("the solution would waste a spin") }
   }
 
-  if not current.is_sorted() or spins.size != total { panic("the solution doesn't sort the train") }
   spins
 }
 

@@ -51,3 +51,8 @@ test "a long train gets the plain solver's hint" (seed: Int) {
   train = patchwork_train(seed, 2000)
   expect hint(train)?.spin == plain_solver.hint(train)
 }
+
+test "a longer train is solved" (seed: Int) {
+  train = patchwork_train(seed, 200)
+  expect sorts_in(train, minimum(train))
+}
