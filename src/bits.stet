@@ -41,6 +41,12 @@ pub inline fn each_member(word: u64, index: Int, visit: fn(Int)) {
   }
 }
 
+pub fn Bits.members(self) -> List<Int> {
+  var members = List<Int>()
+  for index, word in @words { each_member(word, index, number => members.push(number)) }
+  members
+}
+
 // Returns the member that has `rank` others below it.
 pub simd fn Bits.nth(self, rank: Int) -> Int? {
   var left = rank

@@ -12,10 +12,24 @@ import ./bits { Bits }
 import ./train { Train }
 
 // A hurdle goes by its first gap.
-pub type Hurdles { pub readonly count: Int = 0, all: Bits, pub readonly supers: Bits }
+pub type Hurdles {
+  pub readonly count: Int = 0,
+  all: Bits,
+  last_gaps: Bits,
+  pub readonly supers: Bits,
+}
 
 // The hurdles are in order along the train.
 pub fn Hurdles.gap(self, index: Int) -> Int { @all.nth(index) else panic("there's no such hurdle") }
+
+// Returns the first and the last gap of each in turn. So that they're in order, a hurdle that
+// surrounds the others has its first gap twice.
+pub fn Hurdles.end_gaps(self) -> List<Int> {
+  var gaps = List<Int>()
+  last_gaps = @last_gaps.members()
+  for index, gap in @all.members() { gaps.extend([gap, last_gaps[index]]) }
+  gaps
+}
 
 // Returns the first that isn't a superhurdle.
 pub fn Hurdles.first_simple(self) -> Int? { @all.first_not_in(@supers) }
@@ -94,6 +108,7 @@ fn component_of(tangle: Bits, train: Train) -> Component {
 // A stuck component. A bay is a space between two of its arcs that has other stuck ones in it.
 type Stuck {
   first_gap: Int = 0,
+  last_gap: Int = 0,
   size: Int = 0,  // This counts it and the stuck components inside it.
   bay_count: Int = 0,
   in_first_bay: Int = 0,
@@ -101,6 +116,7 @@ type Stuck {
 
 inline fn Hurdles.add(edit self, stuck: Stuck) {
   @all.add(stuck.first_gap)
+  @last_gaps.add(stuck.last_gap)
   @count += 1
 }
 
@@ -120,7 +136,9 @@ type Census {
 }
 
 fn Census.new(gap_count: Size) -> Census {
-  Census { hurdles: Hurdles { all: Bits(gap_count), supers: Bits(gap_count) } }
+  Census {
+    hurdles: Hurdles { all: Bits(gap_count), last_gaps: Bits(gap_count), supers: Bits(gap_count) },
+  }
 }
 
 inline fn Census.pass(edit self, arc: Int) {
@@ -149,6 +167,7 @@ inline fn Census.add(edit self, component: Component, train: Train) {
   ends = (arcs.gap_ahead(train, ~first_arc), arcs.gap_ahead(train, component.last_arc))
   stuck = Stuck {
     first_gap: min(ends.0, ends.1),
+    last_gap: max(ends.0, ends.1),
     size: @stuck_count - before,
     bay_count,
     in_first_bay: after_first_bay - before,
@@ -173,7 +192,7 @@ fn Census.finish(take self) -> Hurdles {
 
   // One that surrounds all the others has only as many runs as bays.
   if last.size == total and last.bay_count == 1 {
-    hurdles.add(last)
+    hurdles.add(Stuck { ..last, last_gap: last.first_gap })
     if total == 2 { hurdles.supers.remove(first.first_gap) }
   } else if last.size == total and last.bay_count == 2 {
     if last.in_first_bay == 1 { hurdles.supers.add(first.first_gap) }

@@ -3,6 +3,7 @@
 // The theory behind the choice isn't proved here, so each answer is checked before it's given out.
 import ./arcs
 import ./breakpoint_graph { Graph, spin_between }
+import ./hurdles { Hurdles }
 import ./oriented
 import ./parts
 import ./scoreboard
@@ -43,15 +44,23 @@ pub fn solve(train: Train) -> List<Spin> {
 
 fn choose_spins(take train: Train, take graph: Graph) -> List<Spin> {
   var spins = List<Spin>()
-  for _ in 0..graph.minimum() {
+  total = graph.minimum()
+  while spins.size < total {
     if graph.hurdles.count == 0 and train.size() <= scoreboard.max_carriages {
       scoreboard.solve(train, edit spins)
       break
     }
 
-    spin = choose_spin(train, graph)
-    graph = graph.after(edit train, spin)
-    spins.push(spin)
+    if graph.hurdles.count > 3 and gap_to_cut(graph.hurdles) is none {
+      merges = merges_of(graph.hurdles)
+      train = train.after(merges)
+      graph = Graph(train)
+      spins.extend(merges)
+    } else {
+      spin = choose_spin(train, graph)
+      graph = graph.after(edit train, spin)
+      spins.push(spin)
+    }
   }
 
   spins
@@ -66,11 +75,34 @@ fn choose_spin(train: Train, graph: Graph) -> Spin {
       else panic("an unsorted train has a hurdle or an oriented arc")
   }
 
-  if hurdles.count % 2 == 1 and hurdles.first_simple() is some(gap) {
+  if gap_to_cut(hurdles) is some(gap) {
     return spin_between(gap, arcs.gap_ahead(train, arcs.leaving(train, gap)))
   }
 
   // Merging two neighbors could turn what's around them into a new hurdle, so take opposite ones.
   // In a fortress of three that can't be avoided, which is why it costs one more spin.
   spin_between(hurdles.gap(0), hurdles.gap(hurdles.count / 2))
+}
+
+fn gap_to_cut(hurdles: Hurdles) -> Int? {
+  if hurdles.count % 2 == 1 { hurdles.first_simple() } else { none }
+}
+
+// Returns what choose_spin would choose, until at most three hurdles are left. With more than that,
+// a merge only moves the other hurdles, and leaves none to cut, so there's no need for a new graph.
+simd fn merges_of(hurdles: Hurdles) -> List<Spin> {
+  var gaps = hurdles.end_gaps(), spins = List<Spin>(), first = 0
+  while gaps.size - first > 2 * 3 {
+    opposite = first + (gaps.size - first) / 4 * 2
+    spins.push(spin_between(gaps[first], gaps[opposite]))
+
+    // Those between the two are turned around, and take the opposite one's room in the list.
+    mirror = gaps[first] + gaps[opposite]
+    edit between = gaps[first + 2..opposite + 2]
+    between.reverse()
+    for edit gap in between { gap = mirror - gap }
+    first += 4
+  }
+
+  spins
 }

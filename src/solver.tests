@@ -56,3 +56,8 @@ test "a longer train is solved" (seed: Int) {
   train = patchwork_train(seed, 200)
   expect sorts_in(train, minimum(train))
 }
+
+test "a long row of towers is solved" {
+  train = samples.side_by_side(List.filled(each(9..=14), samples.tower))
+  expect sorts_in(train, minimum(train))
+}
