@@ -74,9 +74,14 @@ pub fn Landmarks.spin(edit self, edit train: Train, spin: Spin) {
 
   train.spin(spin)
   for exit in loose_exits {
-    far_exit = walk_to_landmark(train, arcs.next(train, heading_of(exit)), arc => @reached.add(arc))
-    @links[exit] = u32(far_exit else panic("a cycle leads back to its landmark"))
+    @links[exit] = u32(finish_leg(train, heading_of(exit), edit @reached))
   }
+}
+
+// Returns the exit at the leg's far end.
+fn finish_leg(train: Train, heading: Heading, edit reached: Bits) -> Int {
+  walk_to_landmark(train, arcs.next(train, heading), arc => reached.add(arc))
+    else panic("a cycle leads back to its landmark")
 }
 
 // Visits the arcs up to and including the next landmark, and returns its exit on this side. Returns
@@ -95,6 +100,9 @@ type Walker { reached: Bits, legs: List<(u32, u32)> = [] }
 
 const lane_count = 128
 
+// Fewer legs than this are quicker to walk one at a time.
+const least_lanes = 14
+
 // Walks the legs from these exits, apart from those that have been walked from their other end.
 simd fn Walker.walk(edit self, train: Train, start: Int, end: Int, take linked: Bits) {
   simd512.enable()
@@ -109,7 +117,7 @@ simd fn Walker.walk(edit self, train: Train, start: Int, end: Int, take linked: 
       exit += 1
     }
 
-    if busy == 0 { return }
+    if busy < least_lanes { break }
 
     // Whole vectors are quickest, so a few idle lanes walk along too.
     arcs.advance_all(train, edit headings[..busy.round_up(16)])
@@ -131,6 +139,13 @@ simd fn Walker.walk(edit self, train: Train, start: Int, end: Int, take linked: 
         (headings[lane], origins[lane]) = (headings[busy], origins[busy])
       }
     }
+  }
+
+  for lane, origin in origins[..busy] {
+    if linked.has(origin) { continue }
+    far_exit = finish_leg(train, headings[lane], edit @reached)
+    @legs.push((origin, u32(far_exit)))
+    linked.add(far_exit)
   }
 }
 

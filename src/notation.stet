@@ -10,8 +10,13 @@ pub type Mistake =
   | not_a_spin(Text)
   | off_the_train(word: Text, train_size: Int)
 
-fn words_of(text: Str) -> List<Str> {
-  text.split_in(separators).filter(word => not word.is_empty())
+inline fn each_word<E>(text: [u8], visit: fn([u8]) fails E) {
+  var start = text.skip(0, separators)
+  while start < text.size {
+    end = start + text[start..].find_in_or_end(separators)
+    visit(text[start..end])
+    start = text.skip(end, separators)
+  }
 }
 
 pub fn parse_train(text: Str) -> Train {
@@ -36,13 +41,9 @@ pub fn parse_carriages(text: [u8], edit carriages: List<Carriage>) {
 }
 
 fn parse_word_by_word(text: [u8], edit carriages: List<Carriage>) {
-  var start = text.skip(0, separators)
-  while start < text.size {
-    end = start + text[start..].find_in_or_end(separators)
-    word = text[start..end]
+  each_word(text, word => {
     carriages.push(carriage_named(word) else fail Mistake.not_a_carriage(word.utf8_lossy()))
-    start = text.skip(end, separators)
-  }
+  })
 }
 
 fn carriage_named(word: [u8]) -> Carriage? {
@@ -53,15 +54,17 @@ fn carriage_named(word: [u8]) -> Carriage? {
 pub fn parse_spins(text: Str, train_size: Size) -> List<Spin> {
   claim if succeeds { result.all(spin => spin.end <= train_size) }
 
-  words_of(text).map(word => parse_spin(word, train_size))
+  var spins = List<Spin>()
+  each_word(text, word => spins.push(parse_spin(word, train_size)))
+  spins
 }
 
-fn parse_spin(word: Str, train_size: Size) -> Spin {
+fn parse_spin(word: [u8], train_size: Size) -> Spin {
   (before, after) = word.cut('-')
-  first = before.parse_digits(10) else fail Mistake.not_a_spin(word)
-  last = (after else before).parse_digits(10) else fail Mistake.not_a_spin(word)
-  if first > last { fail Mistake.not_a_spin(word) }
-  if first < 1 or last > train_size { fail Mistake.off_the_train(word, train_size) }
+  first = before.parse_digits(10) else fail Mistake.not_a_spin(word.utf8_lossy())
+  last = (after else before).parse_digits(10) else fail Mistake.not_a_spin(word.utf8_lossy())
+  if first > last { fail Mistake.not_a_spin(word.utf8_lossy()) }
+  if first < 1 or last > train_size { fail Mistake.off_the_train(word.utf8_lossy(), train_size) }
   Spin { start: Int(first) - 1, end: Int(last) }
 }
 
@@ -75,8 +78,15 @@ pub fn train_text(train: Train) -> Text {
   text
 }
 
-pub fn spin_text(spin: Spin) -> Text {
-  if spin.end == spin.start + 1 { "{spin.end}" } else { "{spin.start + 1}-{spin.end}" }
-}
+pub fn spin_text(spin: Spin) -> Text { spins_text([spin]) }
 
-pub fn spins_text(spins: [Spin]) -> Text { spins.map(spin => spin_text(spin)).join(" ") }
+pub fn spins_text(spins: [Spin]) -> Text {
+  var text = ""
+  for at, spin in spins {
+    if at > 0 { text.push(' ') }
+    if spin.end > spin.start + 1 { text.add("{spin.start + 1}-") }
+    text.add_int(spin.end)
+  }
+
+  text
+}

@@ -1,4 +1,5 @@
 // A train, and the puzzle's only move.
+import cpu/simd512
 import ./parts
 import ./permutation
 
@@ -145,9 +146,36 @@ pub fn Train.after(take self, spins: [Spin]) -> Train {
 simd fn turn_around(edit carriages: [Carriage], spin: Spin) {
   require spin.end <= carriages.size
 
+  simd512.enable()
   edit stretch = carriages[spin.start..spin.end]
-  stretch.reverse()
-  for edit carriage in stretch { carriage = -carriage }
+  var done: Size = 0
+  while stretch.size - 2 * done >= 16 {
+    swap_ends<16>(edit stretch[done..stretch.size - done])
+    done += 16
+  }
+
+  while stretch.size - 2 * done >= 4 {
+    swap_ends<4>(edit stretch[done..stretch.size - done])
+    done += 4
+  }
+
+  while stretch.size - 2 * done >= 1 {
+    swap_ends<1>(edit stretch[done..stretch.size - done])
+    done += 1
+  }
+}
+
+// Does a spin's work on the first and the last n carriages, which may overlap.
+inline fn swap_ends<n>(edit stretch: [Carriage]) {
+  require n <= stretch.size
+
+  var firsts = [Carriage(0); n], lasts = [Carriage(0); n]
+  last_start = stretch.size - n
+  for k in 0..n { firsts[k] = stretch[n - 1 - k] }
+  for k in 0..n { lasts[k] = stretch[last_start + n - 1 - k] }
+  for k in 0..n { (firsts[k], lasts[k]) = (-firsts[k], -lasts[k]) }
+  for k in 0..n { stretch[k] = lasts[k] }
+  for k in 0..n { stretch[last_start + k] = firsts[k] }
 }
 
 simd fn move_places(edit places: [i32], spin: Spin) {
