@@ -81,20 +81,21 @@ simd fn best_arc(
   edit weights: Weights,
 ) -> Arc? {
   simd512.enable()
-  var block = Block(block_bits), best = Arc { left: 0, right: 0, score: Int.min_value() }
+  var block = Block(block_bits), best = Arc { left: 0, right: 0, score: -arcs.count(train) }
   for number in first..end {
     block.load(train, number)
-    has_oriented = block.groups.any(group => group.ending & group.oriented != 0)
-    if has_oriented and weights.add_up() + 3 * block.size() / 2 > best.score {
+    if block.groups.any(group => group.ending & group.oriented != 0) {
+      most_before = weights.add_up()
+
+      // To the score of an arc from before the block, a left end in it adds its gain, and a right
+      // end at most 1. An arc that lies within the block scores less than the block's size.
+      var most_within = 0
       for index, group in block.groups {
-        bits.each_member(group.ending & group.oriented, index, offset => {
-          left = Int(block.partners[offset])
-          if left < block.start and weights.most_after(left) + offset <= best.score { return }
-          before_block = if left < block.start { weights.sum_after(left) } else { 0 }
-          if before_block + offset <= best.score { return }
-          score = before_block + block.sum_between(left, offset)
-          if score > best.score { best = Arc { left, right: block.start + offset, score } }
-        })
+        if max(most_before + most_within + 64, block.size()) > best.score {
+          block.try_group(index, most_within, weights, edit best)
+        }
+
+        most_within += 64 - 2 * (group.oriented & ~group.ending).count_ones()
       }
     }
 
@@ -102,6 +103,28 @@ simd fn best_arc(
   }
 
   if best.right > 0 { best } else { none }
+}
+
+inline fn Block.try_group(self, index: Size, most_within: Int, weights: Weights, edit best: Arc) {
+  group = @groups[index]
+  partners = @partners.chunk(index, 64)
+  start = i32(@start)
+  within = ~before(partners, start)
+  promising = weights.may_exceed(partners, best.score - most_within)
+  bits.each_member(group.ending & group.oriented & (within | promising), index, offset => {
+    left = Int(@partners[offset])
+    before_block = if left < start { weights.sum_after(left) } else { 0 }
+    most = if left < start {
+      before_block + most_within + (offset & 63)
+    } else {
+      start + offset - left - 1
+    }
+
+    if most <= best.score { return }
+
+    score = before_block + @sum_between(left, offset)
+    if score > best.score { best = Arc { left, right: @start + offset, score } }
+  })
 }
 
 // Returns each arc's score. Nothing is ruled out here, so the smallest blocks are the quickest.
@@ -175,6 +198,18 @@ inline fn find_partners(train: Train, first_gap: Size, edit partners: [i32]) {
   for edit place in partners { place = (place <<% 1) ^ (place >> 31) }
 }
 
+// Has a bit for each of 64 points that's before the limit.
+inline fn before(points: [i32], limit: i32) -> u64 {
+  require points.size == 64
+
+  var found: u64 = 0
+  for row in 0..4 {
+    found |= u64(masks.bitmask_x16(k => points[16 * row + k] < limit)) << (16 * row)
+  }
+
+  found
+}
+
 // Moves the sweep from the block's start to its end.
 simd fn Block.pass(self, edit weights: Weights) {
   for index, group in @groups {
@@ -187,7 +222,7 @@ simd fn Block.pass(self, edit weights: Weights) {
 inline fn Block.sum_between(self, left: Int, offset: Int) -> Int {
   var sum = 0
   first = max(left + 1 - @start, 0)
-  left_point = i32(left)
+  after_left = i32(left + 1)
   for index in first / 64..=offset / 64 {
     (group, partners) = (@groups[index], @partners.chunk(index, 64))
     var between = u64.max_value()
@@ -195,7 +230,7 @@ inline fn Block.sum_between(self, left: Int, offset: Int) -> Int {
     if index == offset / 64 { between &= bits.bit_of(offset) - 1 }
 
     // Of an arc that's inside this one, it's as good to negate the right point as the left.
-    negative = group.oriented ^ (group.ending & masks.bitmask_x64(k => partners[k] > left_point))
+    negative = group.oriented ^ (group.ending & ~before(partners, after_left))
     sum += between.count_ones() - 2 * (between & negative).count_ones()
   }
 
@@ -204,11 +239,10 @@ inline fn Block.sum_between(self, left: Int, offset: Int) -> Int {
 
 simd fn Block.write_weights(self, starts: [Int], edit words: [u64]) {
   simd512.enable()
-  for index, group in @groups {
-    partners = @partners.chunk(index, 64)
-    for at, start in starts {
-      point = i32(start * @size())
-      negated = ~group.ending & masks.bitmask_x64(k => partners[k] < point)
+  for at, start in starts {
+    point = i32(start * @size())
+    for index, group in @groups {
+      negated = ~group.ending & before(@partners.chunk(index, 64), point)
       words[index * starts.size + at] = group.oriented ^ negated
     }
   }

@@ -2,6 +2,8 @@
 //
 // Negating a weight only changes its bit and its block's sum. The sums from each block to the row's
 // end are brought up to date on request, by vector code.
+import masks
+import cpu/simd
 import cpu/simd512
 import ./bits
 
@@ -48,8 +50,7 @@ pub inline fn Weights.negate(edit self, positions: [i32], chosen: u64) {
   })
 }
 
-// This has to come between a change and the methods below. It returns the greatest sum that starts
-// at the edge of a block.
+// This has to come between a change and the methods below. No sum is more than what it returns.
 pub simd fn Weights.add_up(edit self) -> Int {
   simd512.enable()
   var later = i32(0), greatest = [i32(0); 16]
@@ -68,7 +69,7 @@ pub simd fn Weights.add_up(edit self) -> Int {
 
   var result = i32(0)
   for k in 0..16 { result = max(result, greatest[k]) }
-  result
+  result + (1 << (@block_bits - 1))
 }
 
 inline fn plus_later(lanes: [i32; 16], distance: Int) -> [i32; 16] {
@@ -81,11 +82,31 @@ inline fn plus_later(lanes: [i32; 16], distance: Int) -> [i32; 16] {
   sums
 }
 
-// This is quick, and never less than `sum_after`.
-pub inline fn Weights.most_after(self, position: Size) -> Int {
-  block = position >> @block_bits
-  passed = position + 1 - (block << @block_bits)
-  min(@sums_from[block] + passed, @sums_from[block + 1] + (1 << @block_bits) - passed)
+// Has bit k if the sum after position k, plus k, may be more than `limit`. It goes by the nearest
+// edge of a block. The bit means nothing for a position beyond the row.
+pub inline fn Weights.may_exceed(self, positions: [i32], limit: Int) -> u64 {
+  require positions.size == 64, 1 <= @sums_from.size < 1 << 30
+
+  simd.enable_gathers()
+  (sums_from, block_bits, narrow_limit) = (@sums_from[..], @block_bits, i32(limit))
+  (half, last) = (u32(1) << (block_bits - 1), u32(sums_from.size - 1))
+  var found: u64 = 0
+  for row in 0..4 {
+    var shifted = [u32(0); 16], sums = [i32(0); 16], from_edge = [i32(0); 16]
+    for k in 0..16 { shifted[k] = u32(positions[16 * row + k]) + (half + 1) }
+    for k in 0..16 {
+      sums[k] = sums_from[Int(min(shifted[k] >> block_bits, last))]
+    }
+
+    for k in 0..16 { from_edge[k] = i32(shifted[k] & (2 * half - 1)) - i32(half) }
+    for k in 0..16 {
+      sums[k] += max(from_edge[k], -from_edge[k]) + i32(16 * row + k)
+    }
+
+    found |= u64(masks.bitmask_x16(k => sums[k] > narrow_limit)) << (16 * row)
+  }
+
+  found
 }
 
 pub inline fn Weights.sum_after(self, position: Size) -> Int {

@@ -14,9 +14,12 @@ test "the sums agree with a plain list" (word: u64, picks: [u16; 64], chosen: u6
     if chosen & bits.bit_of(k) != 0 { plain[position] = -plain[position] }
   }
 
-  expect weights.add_up() == List.filled_by(41, block => plain[128 * block..].sum()).max()
-  for position in positions {
-    expect weights.sum_after(position) == plain[position + 1..].sum()
-    expect weights.most_after(position) >= weights.sum_after(position)
+  most = weights.add_up()
+  expect most - 64 == List.filled_by(41, block => plain[128 * block..].sum()).max()
+  for k, position in positions {
+    sum = plain[position + 1..].sum()
+    expect weights.sum_after(position) == sum and sum <= most
+    expect weights.may_exceed(positions, sum + k - 1) & bits.bit_of(k) != 0
+    expect weights.may_exceed(positions, sum + k + 130) & bits.bit_of(k) == 0
   }
 }
