@@ -1,9 +1,8 @@
 // The breakpoint graph of Hannenhalli and Pevzner, built in linear time. arcs.stet describes it.
-import parallel
 import ./arcs
 import ./cycles
 import ./hurdles { Hurdles }
-import ./landmarks { Landmarks }
+import ./landmarks { Landmarks, LongCycles }
 import ./parts { PartCount }
 import ./train { Spin, Train }
 
@@ -28,20 +27,14 @@ pub fn Graph.after(take self, edit train: Train, spin: Spin) -> Graph {
 }
 
 fn Graph.of_landmarks(train: Train, take landmarks: Landmarks, part_count: PartCount) -> Graph {
-  long = landmarks.long_cycles(train)
-  (found, short_count) = if part_count == 1 {
-    (hurdles.find(train, long.tangle), cycles.count(train, landmarks.reached, 1))
-  } else {
-    parallel.both_complete(
-      () => hurdles.find(train, long.tangle),
-      () => cycles.count(train, landmarks.reached, 4 * part_count),
-    )
-  }
+  LongCycles { count, tangle } = landmarks.long_cycles(train)
 
+  // A train's short cycles may all be at one end, so smaller parts share them out better.
+  short_count = cycles.count(train, landmarks.reached, part_count * part_count)
   Graph {
     gap_count: arcs.count(train),
-    cycle_count: long.count + short_count,
-    hurdles: found,
+    cycle_count: count + short_count,
+    hurdles: hurdles.find(train, tangle, part_count),
     landmarks,
   }
 }

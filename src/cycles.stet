@@ -1,5 +1,7 @@
 // Counts a breakpoint graph's short cycles, by walking around each one.
+import masks
 import parallel
+import cpu/simd512
 import ./arcs { arc_of }
 import ./bits { Bits }
 import ./train { Train }
@@ -25,7 +27,9 @@ simd fn count_part(train: Train, counted: Bits, start: Size, end: Size) -> Int {
     broken = arcs.kinds(train, index).broken
     beyond_the_end = max(64 * (index + 1) - arcs.count(train), 0)
     found += (uncounted & ~broken).count_ones() - beyond_the_end
-    bits.each_member(uncounted & broken, index, first => {
+    var firsts = uncounted & broken
+    if firsts.count_ones() >= least_together { found += count_shortest(train, index, edit firsts) }
+    bits.each_member(firsts, index, first => {
       if visited[index - start] & bits.bit_of(first) != 0 { return }
 
       var lowest = first
@@ -36,6 +40,28 @@ simd fn count_part(train: Train, counted: Bits, start: Size, end: Size) -> Int {
 
       found += Int(lowest == first)
     })
+  }
+
+  found
+}
+
+// With fewer arcs of a word to start from, it's quicker to walk from each alone.
+const least_together = 16
+
+const steps_together = 4
+
+// Walks a few steps from each of a word's arcs at once. Takes out of `firsts` those that come to a
+// lower arc, and those that come back, and returns how many came back.
+simd fn count_shortest(train: Train, index: Size, edit firsts: u64) -> Int {
+  simd512.enable()
+  base = i32(64 * index)
+  var headings = [i32(0); 64], found = 0
+  for k in 0..64 { headings[k] = base | i32(k) }
+  for _ in 0..steps_together {
+    arcs.advance_all(train, edit headings)
+    found += (firsts & masks.bitmask_x64(k => headings[k] == base | i32(k))).count_ones()
+    firsts &= masks.bitmask_x64(k => max(headings[k], ~headings[k]) > base | i32(k))
+    if firsts == 0 { break }
   }
 
   found

@@ -1,14 +1,13 @@
 // Finds the hurdles in a breakpoint graph.
 //
-// Cycles whose gaps interleave form a component. One that has no oriented arc is stuck, unless it's
-// a single gap that's already right: no spin splits any of its cycles. Bend the train into a
-// circle, and look only at the gaps of stuck components. A hurdle is one whose gaps form a single
-// run. It's a superhurdle if removing it would make another component a hurdle.
-//
-// A component spans a stretch whose carriages have consecutive numbers. So components nest in the
-// same way by their arcs as by their gaps, and one sweep along the arcs finds them all.
-import ./arcs { arc_of }
+// A component that has no oriented arc is stuck, unless it's a single gap that's already right: no
+// spin splits any of its cycles. Bend the train into a circle, and look only at the gaps of stuck
+// components. A hurdle is one whose gaps form a single run. It's a superhurdle if removing it would
+// make another component a hurdle.
+import ./arcs
 import ./bits { Bits }
+import ./components { Component, Ended, Sweep }
+import ./parts { PartCount }
 import ./train { Train }
 
 // A hurdle goes by its first gap.
@@ -36,87 +35,50 @@ pub fn Hurdles.first_simple(self) -> Int? { @all.first_not_in(@supers) }
 
 pub fn Hurdles.is_fortress(self) -> Bool { @count % 2 == 1 and @first_simple() is none }
 
-// A component, or as much of one as the sweep knows.
-type Component { first_arc: u32, last_arc: u32, is_oriented: Bool }
-
-const outside = Component { first_arc: 0, last_arc: u32.max_value(), is_oriented: true }
-
-inline fn Component.absorb(edit self, later: Component) {
-  @last_arc = max(@last_arc, later.last_arc)
-  @is_oriented |= later.is_oriented
-}
-
 // `tangle` has the arcs of some cycles that are known to be in one component.
-pub simd fn find(train: Train, tangle: Bits?) -> Hurdles {
-  var census = Census(arcs.count(train))
-  of_tangle = tangle.map(tangled => component_of(tangled, train)) else outside
-
-  // These components have arcs on both sides of the sweep. Each one lies inside the one before it.
-  var outer = List<Component>(), inner = outside
-  var neighbors = arcs.Neighbors {}
-  for index in 0..arcs.count(train).ceil_div(64) {
-    // It's enough to visit both ends of each run of the tangle's arcs.
-    (tangled, run_ends) = tangle.map(all => (all.words[index], all.run_ends(index))) else (0, 0)
-    kinds = if ~tangled == 0 { arcs.Kinds {} } else { arcs.kinds(train, index) }
-    loose = kinds.broken & ~tangled
-    if loose != 0 { neighbors.find(train, index) }
-
-    bits.each_member(loose | run_ends, index, arc => {
-      known = if tangled & bits.bit_of(arc) != 0 {
-        of_tangle
-      } else {
-        Component {
-          first_arc: neighbors.lower[arc & 63],
-          last_arc: neighbors.higher[arc & 63],
-          is_oriented: kinds.oriented & bits.bit_of(arc) != 0,
-        }
-      }
-
-      census.pass(arc)
-      if known.first_arc >= arc {
-        outer.push(replace(edit inner, Component { ..known, first_arc: u32(arc) }))
-        return
-      }
-
-      // Whatever has begun since this arc's component did, and hasn't ended, interleaves with it.
-      inner.absorb(known)
-      while inner.first_arc > known.first_arc {
-        begun_since = replace(edit inner, outer.pop() else panic("`outside` begins first"))
-        inner.absorb(begun_since)
-      }
-
-      if inner.last_arc == arc {
-        census.add(replace(edit inner, outer.pop() else panic("`outside` never ends")), train)
-      }
-    })
+pub fn find(train: Train, take tangle: Bits?, part_count: PartCount) -> Hurdles {
+  var sweep = Sweep(train, tangle), census = Census(arcs.count(train))
+  batch_count = components.batch_count(train)
+  if part_count == 1 {
+    var ended = List<Ended>()
+    for batch in 0..batch_count {
+      sweep.advance(train, batch, edit ended)
+      census.add_all(ended, train)
+    }
+  } else {
+    var buffers = List.filled(32, List<Ended>())
+    _ = buffers.pipeline(
+      batch_count,
+      (batch, edit ended) => {
+        sweep.advance(train, batch, edit ended)
+        true
+      },
+      (_, edit ended) => census.add_all(ended, train),
+    )
   }
 
-  census.finish()
-}
-
-fn component_of(tangle: Bits, train: Train) -> Component {
-  var is_oriented = false
-  for index, word in tangle.words {
-    is_oriented = word & arcs.kinds(train, index).oriented != 0
-    if is_oriented { break }
-  }
-
-  (some(first), some(last)) = (tangle.nth(0), tangle.last()) else panic("a tangle isn't empty")
-  Component { first_arc: u32(first), last_arc: u32(last), is_oriented }
+  census.finish(train)
 }
 
 // A stuck component. A bay is a space between two of its arcs that has other stuck ones in it.
 type Stuck {
-  first_gap: Int = 0,
-  last_gap: Int = 0,
-  size: Int = 0,  // This counts it and the stuck components inside it.
-  bay_count: Int = 0,
-  in_first_bay: Int = 0,
+  first_arc: u32 = 0,
+  last_arc: u32 = 0,
+  size: u32 = 0,  // This counts it and the stuck components inside it.
+  bay_count: u32 = 0,
 }
 
-inline fn Hurdles.add(edit self, stuck: Stuck) {
-  @all.add(stuck.first_gap)
-  @last_gaps.add(stuck.last_gap)
+// Returns its first and last gap.
+inline fn Stuck.end_gaps(self, train: Train) -> (Int, Int) {
+  (one, other) = (arcs.gap_ahead(train, ~Int(@first_arc)), arcs.gap_ahead(train, @last_arc))
+  (min(one, other), max(one, other))
+}
+
+inline fn Stuck.gap(self, train: Train) -> Int { @end_gaps(train).0 }
+
+inline fn Hurdles.add(edit self, end_gaps: (Int, Int)) {
+  @all.add(end_gaps.0)
+  @last_gaps.add(end_gaps.1)
   @count += 1
 }
 
@@ -133,6 +95,7 @@ type Census {
   first: Stuck = Stuck {},
   next_to_last: Stuck = Stuck {},
   last: Stuck = Stuck {},
+  in_first_bay: u32 = 0,  // This is the number of stuck components in the last one's first bay.
 }
 
 fn Census.new(gap_count: Size) -> Census {
@@ -141,10 +104,15 @@ fn Census.new(gap_count: Size) -> Census {
   }
 }
 
-inline fn Census.pass(edit self, arc: Int) {
-  if @tally.stuck_count == @stuck_count { return }
-  @earlier_tallies.push(@tally)
-  @tally = Tally { arc: i32(arc), stuck_count: @stuck_count }
+simd fn Census.add_all(edit self, all_ended: [Ended], train: Train) {
+  for ended in all_ended {
+    if @tally.stuck_count != @stuck_count {
+      @earlier_tallies.push(@tally)
+      @tally = Tally { arc: i32(ended.resumed_at), stuck_count: @stuck_count }
+    }
+
+    @add(ended.component, train)
+  }
 }
 
 inline fn Census.pop_tally(edit self) -> Tally {
@@ -152,51 +120,46 @@ inline fn Census.pop_tally(edit self) -> Tally {
 }
 
 inline fn Census.add(edit self, component: Component, train: Train) {
-  first_arc = Int(component.first_arc)
-  var bay_count = 0, after_first_bay = @stuck_count
+  Component { first_arc, last_arc, is_oriented } = component
+  var bay_count: u32 = 0, after_first_bay = @stuck_count
   while @tally.arc > first_arc {
     after_first_bay = @pop_tally().stuck_count
     bay_count += 1
   }
 
-  before = Int(@tally.stuck_count)
+  before = @tally.stuck_count
   if @tally.arc == first_arc { _ = @pop_tally() }
-  if component.is_oriented { return }
+  if is_oriented { return }
 
   @stuck_count += 1
-  ends = (arcs.gap_ahead(train, ~first_arc), arcs.gap_ahead(train, component.last_arc))
-  stuck = Stuck {
-    first_gap: min(ends.0, ends.1),
-    last_gap: max(ends.0, ends.1),
-    size: @stuck_count - before,
-    bay_count,
-    in_first_bay: after_first_bay - before,
-  }
+  stuck = Stuck { first_arc, last_arc, size: @stuck_count - before, bay_count }
 
   // This takes it that something else is stuck outside. `finish` deals with the exceptions.
-  if stuck.size == 1 { @hurdles.add(stuck) }
-  if stuck.size == 2 { @hurdles.supers.add(@last.first_gap) }
+  if stuck.size == 1 { @hurdles.add(stuck.end_gaps(train)) }
+  if stuck.size == 2 { @hurdles.supers.add(@last.gap(train)) }
   if @stuck_count == 1 { @first = stuck }
-  (@next_to_last, @last) = (@last, stuck)
+  (@next_to_last, @last, @in_first_bay) = (@last, stuck, after_first_bay - before)
 }
 
 // Joins the train's ends into a circle, which only matters to the outermost stuck components.
-fn Census.finish(take self) -> Hurdles {
+fn Census.finish(take self, train: Train) -> Hurdles {
   (first, next_to_last, last, total) = (@first, @next_to_last, @last, Int(@stuck_count))
   var hurdles = take @hurdles
 
   // Of two components that face each other, the one with a single bay protects the other.
-  is_last_protected = next_to_last.size == total - 1 and next_to_last.bay_count == 1
-  if is_last_protected { hurdles.supers.add(last.first_gap) }
-  if last.size == total - 1 and last.bay_count == 1 { hurdles.supers.add(first.first_gap) }
+  if next_to_last.size == total - 1 and next_to_last.bay_count == 1 {
+    hurdles.supers.add(last.gap(train))
+  }
+
+  if last.size == total - 1 and last.bay_count == 1 { hurdles.supers.add(first.gap(train)) }
 
   // One that surrounds all the others has only as many runs as bays.
   if last.size == total and last.bay_count == 1 {
-    hurdles.add(Stuck { ..last, last_gap: last.first_gap })
-    if total == 2 { hurdles.supers.remove(first.first_gap) }
+    hurdles.add((last.gap(train), last.gap(train)))
+    if total == 2 { hurdles.supers.remove(first.gap(train)) }
   } else if last.size == total and last.bay_count == 2 {
-    if last.in_first_bay == 1 { hurdles.supers.add(first.first_gap) }
-    if last.in_first_bay == total - 2 { hurdles.supers.add(next_to_last.first_gap) }
+    if @in_first_bay == 1 { hurdles.supers.add(first.gap(train)) }
+    if @in_first_bay == total - 2 { hurdles.supers.add(next_to_last.gap(train)) }
   }
 
   hurdles
