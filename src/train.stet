@@ -1,5 +1,4 @@
 // A train, and the puzzle's only move.
-import cpu/simd512
 import ./parts
 import ./permutation
 
@@ -65,7 +64,9 @@ pub spec fn is_in_order(row: [Int]) -> Bool {
   every i, carriage in row { carriage == i + 1 }
 }
 
-pub spec fn Train.row(self) -> [Int] { @carriages.map(carriage => Int(carriage)) }
+spec fn row_of(carriages: [Carriage]) -> [Int] { carriages.map(carriage => Int(carriage)) }
+
+pub spec fn Train.row(self) -> [Int] { row_of(@carriages) }
 
 pub fn Train.new(take carriages: List<Carriage>) -> Train {
   tested claim succeeds
@@ -138,43 +139,73 @@ pub fn Train.after(take self, spins: [Spin]) -> Train {
 
   if spins.is_empty() { return self }
   var carriages = take @carriages
-  for spin in spins { turn_around(edit carriages, spin) }
+  for made, spin in spins {
+    invariant row_of(carriages) == replayed((old self).row(), spins[..made])
+
+    turn_around(edit carriages, spin)
+  }
+
   places = places_of(carriages)
   Train { carriages, places }
 }
 
-simd fn turn_around(edit carriages: [Carriage], spin: Spin) {
+fn turn_around(edit carriages: [Carriage], spin: Spin) {
   require spin.end <= carriages.size
+  claim row_of(carriages) == spun(row_of(old carriages), spin)
 
-  simd512.enable()
-  edit stretch = carriages[spin.start..spin.end]
+  reverse_and_negate(edit carriages[spin.start..spin.end])
+}
+
+// The first and the last `count` carriages are as a spin would leave them, and the rest as before.
+spec fn has_turned_ends(now: [Carriage], before: [Carriage], count: Int) -> Bool {
+  now.size == before.size and every at in 0..now.size {
+    now[at] == if count <= at < now.size - count { before[at] } else { -before[now.size - 1 - at] }
+  }
+}
+
+simd fn reverse_and_negate(edit stretch: [Carriage]) {
+  claim every at in 0..stretch.size { stretch[at] == -(old stretch)[stretch.size - 1 - at] }
+
   var done: Size = 0
   while stretch.size - 2 * done >= 16 {
-    swap_ends<16>(edit stretch[done..stretch.size - done])
+    invariant has_turned_ends(stretch, old stretch, done)
+
+    swap_ends<16>(edit stretch, done)
     done += 16
   }
 
   while stretch.size - 2 * done >= 4 {
-    swap_ends<4>(edit stretch[done..stretch.size - done])
+    invariant has_turned_ends(stretch, old stretch, done)
+
+    swap_ends<4>(edit stretch, done)
     done += 4
   }
 
   while stretch.size - 2 * done >= 1 {
-    swap_ends<1>(edit stretch[done..stretch.size - done])
+    invariant has_turned_ends(stretch, old stretch, done)
+
+    swap_ends<1>(edit stretch, done)
     done += 1
   }
 }
 
-// Does a spin's work on the first and the last n carriages, which may overlap.
-inline fn swap_ends<n>(edit stretch: [Carriage]) {
-  require n <= stretch.size
+// Does a spin's work on the next n carriages from each end, which may overlap.
+inline fn swap_ends<n>(edit stretch: [Carriage], done: Size) {
+  require 2 * done + n <= stretch.size
+  claim every at in 0..stretch.size {
+    if done <= at < done + n or stretch.size - done - n <= at < stretch.size - done {
+      stretch[at] == -(old stretch)[stretch.size - 1 - at]
+    } else {
+      stretch[at] == (old stretch)[at]
+    }
+  }
 
   var firsts = [Carriage(0); n], lasts = [Carriage(0); n]
-  last_start = stretch.size - n
-  for k in 0..n { firsts[k] = stretch[n - 1 - k] }
+  last_start = stretch.size - done - n
+  for k in 0..n { firsts[k] = stretch[done + n - 1 - k] }
   for k in 0..n { lasts[k] = stretch[last_start + n - 1 - k] }
   for k in 0..n { (firsts[k], lasts[k]) = (-firsts[k], -lasts[k]) }
-  for k in 0..n { stretch[k] = lasts[k] }
+  for k in 0..n { stretch[done + k] = lasts[k] }
   for k in 0..n { stretch[last_start + k] = firsts[k] }
 }
 
