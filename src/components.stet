@@ -2,7 +2,6 @@
 //
 // A component spans a stretch whose carriages have consecutive numbers. So components nest in the
 // same way by their arcs as by their gaps, and one sweep along the arcs finds them all.
-import hint
 import ./arcs { Neighbors }
 import ./bits { Bits }
 import ./train { Train }
@@ -79,7 +78,6 @@ simd fn Sweep.visit(
   neighbors: Neighbors,
   edit ended: List<Ended>,
 ) {
-  hint.no_inline()  // The loop needs all the registers.
   var inner = @inner, resumed_at = @resumed_at
   bits.each_member(chosen, 0, k => {
     (arc, lower, higher) = (base | u32(k), neighbors.lower[k], neighbors.higher[k])
