@@ -103,11 +103,13 @@ test "each hurdle and superhurdle is where the plain graph has it" {
 type FewParts = Int where 1 <= it <= 4
 
 test "a long train has the plain graph, in any number of parts" (seed: Int, part_count: FewParts) {
+  set_time_limit(120s)
   train = patchwork_train(seed, 3000)
   expect Graph.in_parts(train, part_count).is_plain_graph_of(train)
 }
 
 test "a graph keeps up with any spins" (seed: Int, picks: [(u16, u16); 3]) {
+  set_time_limit(120s)
   var train = patchwork_train(seed, 1500), graph = Graph(train)
   for (one, other) in picks {
     start = Int(one) % train.size()

@@ -185,3 +185,10 @@ test "a reader that goes away ends the tool with 141" with scenarios {
     expect process.wait_for_exit(1m) == 141
   })
 }
+
+test "a carriage's number can span chunks of the input" with scenarios {
+  input = " ".repeat(65_535) + "-" + "0".repeat(each(0, 1, 150_000)) + "2 1"
+  with_tool(() => {
+    expect run_command("minimum", input) == CommandResult { stdout: "2\n" }
+  })
+}

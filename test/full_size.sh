@@ -63,3 +63,27 @@ seq 100000 > train
 yes 1-100000 | head -n 10000 > spins
 expect_equal "$(turntable check --spins-file spins < train)" \
   "Solved in 10,000 spins. It can be done in 0."
+
+# These answers are from before the program was tuned. The trains are long enough to use all cores.
+hint_for_ten_million() { turntable deal -n 10000000 --level "$1" --seed 1 | turntable hint; }
+expect_equal "$(hint_for_ten_million easy)" "Spin 2666448-4494219. Then it takes 2 more."
+expect_equal "$(hint_for_ten_million medium)" "Spin 2934098-7709934. Then it takes 9999988 more."
+expect_equal "$(hint_for_ten_million hard)" "Spin 1-3017925. Then it takes 9999982 more."
+
+# These are the longest train that the scoreboard takes, and the shortest that it doesn't.
+solution_sum() { turntable deal -n "$1" --level "$2" --seed 1 | turntable solve | cksum; }
+expect_equal "$(solution_sum 32766 medium)" "107268730 368792"
+expect_equal "$(solution_sum 32767 easy)" "3570151765 50"
+
+towers 166667 | turntable hint | grep -q 'Then it takes 833335 more'
+nest 333334 | turntable hint | grep -q 'Then it takes 666669 more'
+
+# However the cores share out a long train, its first fault is the one that's named.
+refusal() {
+  { seq 500000; echo "$1"; seq 500002 999999; echo "$2"; } > train
+  turntable minimum < train 2>&1
+}
+
+expect_equal "$(refusal -7 9)" "turntable: carriage 7 is repeated"
+expect_equal "$(refusal 500001 1000001)" "turntable: carriage 1000000 is missing"
+refusal x y | grep -q "'x' isn't a carriage"
