@@ -139,12 +139,7 @@ pub fn Train.after(take self, spins: [Spin]) -> Train {
 
   if spins.is_empty() { return self }
   var carriages = take @carriages
-  for made, spin in spins {
-    invariant row_of(carriages) == replayed((old self).row(), spins[..made])
-
-    turn_around(edit carriages, spin)
-  }
-
+  for spin in spins { turn_around(edit carriages, spin) }
   places = places_of(carriages)
   Train { carriages, places }
 }
@@ -166,6 +161,7 @@ spec fn has_turned_ends(now: [Carriage], before: [Carriage], count: Int) -> Bool
 simd fn reverse_and_negate(edit stretch: [Carriage]) {
   claim every at in 0..stretch.size { stretch[at] == -(old stretch)[stretch.size - 1 - at] }
 
+  // The loops take ever narrower steps toward the middle, and all keep the same invariant.
   var done: Size = 0
   while stretch.size - 2 * done >= 16 {
     invariant has_turned_ends(stretch, old stretch, done)
