@@ -14,7 +14,8 @@ None. SPEC.md leaves the notation, the drawing and the scrambling to the builder
 
 ## Other rules
 - An empty train is refused, since it usually means that a pipe's writer failed.
-- A train has at most a billion carriages, so that the graph fits 32-bit numbers. Memory, at 40 bytes or more for each carriage, may run out first, which exits with 102.
+- A train has at most a billion carriages, so that the graph fits 32-bit numbers. Memory, at 9 bytes or more for each carriage, may run out first, which exits with 102.
+- A misspelled carriage is refused without waiting for the end of the input.
 - A dealt puzzle has at least 2 carriages. The default is 7, at the medium level.
 - Without `--seed`, dealing names its seed on standard error.
 - An attempt that sorts the train is accepted even if it's longer than the minimum. Only where it ends counts.

@@ -37,13 +37,24 @@ The exit code is 1 if an attempt or a game leaves the train unsorted, 2 if the i
 3 if the output couldn't be written.
 
 ## Speed
-The minimum takes linear time: about 10 ms for 100,000 carriages, and 2 s for ten million. Each spin
-of a solution takes O(n log n), so solving takes about 10 ms for 500 carriages, 1 s for 5,000 and
-15 s for 20,000.
+These are mean times for a whole run on four cores, over the mix of trains in `bench/load.py`.
+
+| Command | Carriages | Time | Memory |
+|-|-|-|-|
+| `minimum` | 100,000 | 2.4 ms | 3 MB |
+| `hint` | 100,000 | 3.1 ms | 3 MB |
+| `minimum` | ten million | 85 ms | 92 to 125 MB |
+| `hint` | ten million | 125 ms | 92 to 125 MB |
+| `solve` | 300 to 900 | 1.1 ms | 2 MB |
+| `check` | 300 to 900 | 1.3 ms | 2 MB |
+| `solve` | 10,000 | 46 ms | 3 MB |
+| `check` | 10,000 | 4 ms | 3 MB |
+
+The minimum takes linear time, and a hint about that. A train of 200,000 or more is shared among
+cores. Solving takes quadratic time: half a second for 32,766 carriages, and beyond that a method
+that's some 15 times slower takes over.
 
 ## What's proved
-- A list of 1 to a billion numbers is accepted as a train exactly when no carriage is missing or
-  repeated, and no spin loses or doubles one.
 - A spin reverses the order and the facing of its stretch, and touches nothing else.
 - The referee calls an attempt solved exactly when replaying it leaves the train sorted.
 - A dealt puzzle has the size that was asked for, and isn't sorted already.
@@ -51,12 +62,17 @@ of a solution takes O(n log n), so solving takes about 10 ms for 500 carriages, 
 ## What's checked on every call
 If one of these checks failed, the program would stop instead of answering.
 - Replaying a solution sorts the train, in exactly the minimum that the graph gives.
-- A hint lowers that minimum by one.
+- A hint lowers that minimum by one, going by the graph once it's updated for the spin.
 
 ## What's only tested
 - **That the graph's minimum is the true one,** and that the solver always finds its spin. Both agree
   with exhaustive search on every train of up to 7 carriages. Longer trains are compared with a slow
   model of the textbook's definitions, and with a dozen handmade fortresses and near misses. For the
   smallest fortress, a search that knows nothing of hurdles confirms that 15 spins can't do it.
+- That a list of 1 to a billion numbers is accepted as a train exactly when no carriage is missing or
+  repeated, and that a train's index of where each carriage is stays right.
+- That a graph that's updated for a spin is the same as a new one.
+- That the fast code gives the very same numbers and spins as the plain versions that the tests keep,
+  however many parts the work is split into.
 - Reading and writing the notation, the drawings, the messages and exit codes, the game at the
   prompt, the levels and seeds, and the speed.
