@@ -5,6 +5,11 @@ import cpu/simd
 import cpu/simd512
 import ./parts { PartCount }
 
+pub spec fn value_at(row: [i32], key: Int) -> Int {
+  if 1 <= key <= row.size { return row[key - 1] }
+  if 1 <= -key <= row.size { -row[-key - 1] } else { key }
+}
+
 pub inline fn look_up(row: [i32], key: Int) -> Int {
   // Signs are as good as random, so this doesn't branch on them.
   sign = key >> 63
@@ -58,24 +63,46 @@ pub simd fn look_up_complements(row: [i32], edit keys: [i32]) {
   }
 }
 
+// The part is for the numbers after `start`. Each of its items is 0, or the key of its number.
+pub spec fn has_right_keys(part: [i32], start: Int, row: [i32]) -> Bool {
+  every at, key in part {
+    key == 0 or (-row.size <= key <= row.size and value_at(row, key) == start + at + 1)
+  }
+}
+
+// None of the row's first `count` values is left with 0 for its key.
+pub spec fn has_all_keys(part: [i32], start: Int, row: [i32], count: Int) -> Bool {
+  every at in 0..min(count, row.size) { part.get(Int(row[at]).abs() - 1 - start) != 0 }
+}
+
 // If the row isn't a permutation, the result has 0 for each number that's missing from it.
 pub fn inverse(row: [i32], part_count: PartCount) -> List<i32> {
   require row.size < 1 << 30
+  claim result.size == row.size
+  claim has_right_keys(result, 0, row) and has_all_keys(result, 0, row, row.size)
 
-  var result = List.filled(row.size, i32(0))
-  result.parallel_chunks(parts.size_of_each(row.size, part_count), (start, edit part) => {
+  var keys = List.filled(row.size, i32(0))
+  keys.parallel_chunks(parts.size_of_each(row.size, part_count), (start, edit part) => {
+    invariant keys.size == row.size and has_right_keys(keys, 0, row)
+    invariant has_all_keys(keys[..min(start, keys.size)], 0, row, row.size)
+
     if part_count == 1 { invert_whole(row, edit part) } else { invert_part(row, start, edit part) }
   })
 
-  result
+  keys
 }
 
-fn invert_whole(row: [i32], edit result: [i32]) {
+fn invert_whole(row: [i32], edit keys: [i32]) {
   require row.size < 1 << 30
+  claim if has_right_keys(old keys, 0, row) { has_right_keys(keys, 0, row) }
+  claim has_all_keys(keys, 0, row, row.size)
 
   for at, value in row {
+    invariant if has_right_keys(old keys, 0, row) { has_right_keys(keys, 0, row) }
+    invariant has_all_keys(keys, 0, row, at)
+
     sign = value >> 31
-    if edit result.get(Int(value).abs() - 1) is some(key) { key = (i32(at + 1) ^ sign) - sign }
+    if edit keys.get(Int(value).abs() - 1) is some(key) { key = (i32(at + 1) ^ sign) - sign }
   }
 }
 
@@ -84,13 +111,22 @@ const batch_size = 256
 // A core may only write its own part, so each one picks its values out of the whole row.
 simd fn invert_part(row: [i32], start: Int, edit part: [i32]) {
   require row.size < 1 << 30, 0 <= start < 1 << 30, part.size < 1 << 30
+  claim if has_right_keys(old part, start, row) { has_right_keys(part, start, row) }
+  claim has_all_keys(part, start, row, row.size)
 
   simd512.enable()
   var offsets = [u32.max_value(); batch_size], keys = [i32(0); batch_size]
   var chosen = [u8(0); batch_size]
   for first in 0..row.size by batch_size {
+    invariant if has_right_keys(old part, start, row) { has_right_keys(part, start, row) }
+    invariant has_all_keys(part, start, row, first)
+    invariant every k in 0..batch_size { is_key_for(keys[k], offsets[k], start, row) }
+
     batch = row[first..].first_items(batch_size)
     for k, value in batch {
+      invariant every j in 0..batch_size { is_key_for(keys[j], offsets[j], start, row) }
+      invariant every j in 0..k { offsets[j] == offset_of(row[first + j], start) }
+
       // An offset before the part wraps around to beyond it.
       offsets[k] = u32.wrap(if value < 0 { ~value } else { value - 1 }) -% u32(start)
       key = i32(first + 1) + i32(k)
@@ -100,8 +136,16 @@ simd fn invert_part(row: [i32], start: Int, edit part: [i32]) {
     // After a short batch, the rest of the one before is written again, which does no harm.
     var count = 0
     for base in 0..batch_size by 64 {
+      invariant every k in 0..min(base, batch_size) {
+        offsets[k] >= part.size or chosen[..count].has(u8(k))
+      }
+
       var mine = masks.bitmask_x64(k => offsets[base + k] < u32(part.size))
       while mine != 0 {
+        invariant every k in 0..base + 64 {
+          offsets[k] >= part.size or has_bit(mine, k - base) or chosen[..count].has(u8(k))
+        }
+
         k = base + masks.first_set_bit(mine)
         part.prefetch(offsets[k])
         chosen[count] = u8(k)
@@ -110,11 +154,30 @@ simd fn invert_part(row: [i32], start: Int, edit part: [i32]) {
       }
     }
 
-    for k in chosen[..count] { part[offsets[k]] = keys[k] }
+    for done, k in chosen[..count] {
+      invariant if has_right_keys(old part, start, row) { has_right_keys(part, start, row) }
+      invariant has_all_keys(part, start, row, first)
+      invariant every j in 0..done { part.get(offsets[chosen[j]]) != 0 }
+
+      part[offsets[k]] = keys[k]
+    }
   }
 }
 
+spec fn offset_of(value: i32, start: Int) -> Int {
+  offset = Int(value).abs() - 1 - start
+  if offset < 0 { offset + (1 << 32) } else { offset }
+}
+
+// An offset of 2^30 or more is beyond any part.
+spec fn is_key_for(key: i32, offset: u32, start: Int, row: [i32]) -> Bool {
+  offset >= 1 << 30
+    or (key != 0 and -row.size <= key <= row.size and value_at(row, key) == start + offset + 1)
+}
+
 pub simd fn has_zero(row: [i32]) -> Bool {
+  claim result == row.has(0)
+
   var least = u32.max_value()
   for value in row { least = min(least, u32.wrap(value)) }
   least == 0

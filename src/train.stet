@@ -1,4 +1,6 @@
 // A train, and the puzzle's only move.
+part proofs/train
+
 import ./parts
 import ./permutation
 
@@ -12,8 +14,8 @@ pub type Carriage = i32
 // carriage that's there.
 pub type Train { pub readonly carriages: List<Carriage>, pub readonly places: List<i32> }
   claim 1 <= @carriages.size <= max_carriages
-  tested claim is_complete(@carriages)
-  tested claim are_places_of(@places, @carriages)
+  claim is_complete(@carriages)
+  claim are_places_of(@places, @carriages)
 
 // The stretch that goes on the turntable. Its indexes count from 0, and it excludes `end`.
 pub data Spin { start: Size, end: Size } where start < end
@@ -41,7 +43,7 @@ spec fn number_of(carriage: Int) -> Int {
 // However a train was made or spun, it has every carriage.
 pub proof fn none_is_missing(train: Train, number: Int) {
   require 1 <= number <= train.carriages.size
-  tested claim any carriage in train.carriages { number_of(carriage) == number }
+  claim any carriage in train.carriages { number_of(carriage) == number }
 
   pigeonhole_in_range(train.carriages, carriage => number_of(carriage), 1, train.carriages.size + 1)
 }
@@ -69,8 +71,7 @@ spec fn row_of(carriages: [Carriage]) -> [Int] { carriages.map(carriage => Int(c
 pub spec fn Train.row(self) -> [Int] { row_of(@carriages) }
 
 pub fn Train.new(take carriages: List<Carriage>) -> Train {
-  tested claim succeeds
-    == (1 <= (old carriages).size <= max_carriages and is_complete(old carriages))
+  claim succeeds == (1 <= (old carriages).size <= max_carriages and is_complete(old carriages))
   claim if succeeds { result.carriages == old carriages }
 
   if carriages.is_empty() { fail Refusal.empty }
@@ -83,7 +84,18 @@ pub fn Train.new(take carriages: List<Carriage>) -> Train {
 }
 
 fn places_of(carriages: [Carriage]) -> List<i32> {
-  permutation.inverse(carriages, parts.count_for(carriages.size))
+  proved require carriages.size <= max_carriages
+  claim result.has(0) == not is_complete(carriages)
+  claim if is_complete(carriages) { are_places_of(result, carriages) }
+
+  places = permutation.inverse(carriages, parts.count_for(carriages.size))
+  proof if places.has(0) {
+    zero_shows_a_fault(places, carriages)
+  } else {
+    keys_are_places(places, carriages)
+  }
+
+  places
 }
 
 fn first_fault(carriages: [Carriage]) -> Refusal {
@@ -130,7 +142,16 @@ pub fn Train.spin(edit self, spin: Spin) {
 
   part_size = parts.size_of_each(@size(), parts.count_for(@size()))
   turn_around(edit @carriages, spin)
-  @places.parallel_chunks(part_size, (_, edit part) => move_places(edit part, spin))
+  @places.parallel_chunks(part_size, (start, edit part) => {
+    invariant @places.size == (old self).places.size
+    invariant every at, place in (old self).places {
+      @places[at] == if at < start { moved(place, spin) } else { place }
+    }
+
+    move_places(edit part, spin)
+  })
+
+  proof moved_places_match((old self).places, (old self).carriages, @places, @carriages, spin)
 }
 
 pub fn Train.after(take self, spins: [Spin]) -> Train {
@@ -139,7 +160,13 @@ pub fn Train.after(take self, spins: [Spin]) -> Train {
 
   if spins.is_empty() { return self }
   var carriages = take @carriages
-  for spin in spins { turn_around(edit carriages, spin) }
+  for done, spin in spins {
+    invariant is_complete(carriages) and carriages.size == (old self).size()
+    invariant row_of(carriages) == replayed((old self).row(), spins[..done])
+
+    turn_around(edit carriages, spin)
+  }
+
   places = places_of(carriages)
   Train { carriages, places }
 }
@@ -147,8 +174,21 @@ pub fn Train.after(take self, spins: [Spin]) -> Train {
 fn turn_around(edit carriages: [Carriage], spin: Spin) {
   require spin.end <= carriages.size
   claim row_of(carriages) == spun(row_of(old carriages), spin)
+  claim is_spun(carriages, old carriages, spin)
+  claim if is_complete(old carriages) { is_complete(carriages) }
 
   reverse_and_negate(edit carriages[spin.start..spin.end])
+}
+
+spec fn is_spun(now: [Carriage], before: [Carriage], spin: Spin) -> Bool {
+  spin.end <= now.size == before.size and every at in 0..now.size {
+    now[at]
+      == if spin.start <= at < spin.end {
+        -before[spin.start + spin.end - 1 - at]
+      } else {
+        before[at]
+      }
+  }
 }
 
 // The first and the last `count` carriages are as a spin would leave them, and the rest as before.
@@ -205,8 +245,18 @@ inline fn swap_ends<n>(edit stretch: [Carriage], done: Size) {
   for k in 0..n { stretch[last_start + k] = firsts[k] }
 }
 
+// Where a spin takes the carriage at this place.
+pub spec fn moved(place: Int, spin: Spin) -> Int {
+  if spin.start < place.abs() <= spin.end {
+    place - place.sign() * (spin.start + 1 + spin.end)
+  } else {
+    place
+  }
+}
+
 simd fn move_places(edit places: [i32], spin: Spin) {
   require spin.end <= max_carriages
+  claim every at in 0..places.size { places[at] == moved((old places)[at], spin) }
 
   (first, last) = (i32(spin.start + 1), i32(spin.end))
   for edit place in places {
