@@ -70,9 +70,24 @@ spec fn row_of(carriages: [Carriage]) -> [Int] { carriages.map(carriage => Int(c
 
 pub spec fn Train.row(self) -> [Int] { row_of(@carriages) }
 
+// What a refusal says about the carriages that were given.
+pub spec fn is_true_of(reason: Refusal, carriages: [Carriage]) -> Bool {
+  match reason {
+    :empty => carriages.size == 0
+    :too_long => carriages.size > max_carriages
+    :repeated(number) => carriages.count(carriage => number_of(carriage) == number) >= 2
+    :missing(number) => 1 <= number <= carriages.size and lacks(carriages, number)
+  }
+}
+
+spec fn lacks(carriages: [Carriage], number: Int) -> Bool {
+  every carriage in carriages { number_of(carriage) != number }
+}
+
 pub fn Train.new(take carriages: List<Carriage>) -> Train {
   claim succeeds == (1 <= (old carriages).size <= max_carriages and is_complete(old carriages))
   claim if succeeds { result.carriages == old carriages }
+  claim if fails reason { is_true_of(reason, old carriages) }
 
   if carriages.is_empty() { fail Refusal.empty }
   if carriages.size > max_carriages { fail Refusal.too_long }
@@ -87,6 +102,8 @@ fn places_of(carriages: [Carriage]) -> List<i32> {
   proved require carriages.size <= max_carriages
   claim result.has(0) == not is_complete(carriages)
   claim if is_complete(carriages) { are_places_of(result, carriages) }
+  claim result.size == carriages.size
+  claim every at, place in result { place != 0 or lacks(carriages, at + 1) }
 
   places = permutation.inverse(carriages, parts.count_for(carriages.size))
   proof if places.has(0) {
@@ -99,8 +116,15 @@ fn places_of(carriages: [Carriage]) -> List<i32> {
 }
 
 fn first_fault(carriages: [Carriage]) -> Refusal {
+  proved require any number in 1..=carriages.size { lacks(carriages, number) }
+  claim is_true_of(result, carriages)
+
   var is_seen = List.filled(carriages.size, false)
-  for carriage in carriages {
+  for at, carriage in carriages {
+    invariant every k, was_seen in is_seen {
+      if was_seen { carriages[..at].count(each => number_of(each) == k + 1) >= 1 }
+    }
+
     number = Int(carriage).abs()
     if not (1 <= number <= carriages.size) { break }
     if is_seen[number - 1] { return :repeated(number) }
@@ -112,6 +136,9 @@ fn first_fault(carriages: [Carriage]) -> Refusal {
 
 // Returns the lowest number that no carriage has.
 fn first_missing(carriages: [Carriage]) -> Int {
+  claim result >= 1 and lacks(carriages, result)
+  claim every lower in 1..result { not lacks(carriages, lower) }
+
   numbers = Set.of(carriages.map(carriage => Int(carriage).abs()))
   var number = 1
   while numbers.has(number) { number += 1 }
