@@ -63,7 +63,26 @@ pub fn hint(take train: Train) -> Text {
   "Spin {spin_text(spin)}. {rest}.\n{picture}"
 }
 
-pub fn outcome(verdict: Verdict) -> Text { "{score(verdict)}\n{illustration(verdict.reached)}" }
+pub fn outcome(verdict: Verdict) -> Text {
+  claim result.starts_with(score_line(verdict))
+
+  "{score(verdict)}\n{illustration(verdict.reached)}"
+}
+
+// Each number is the one that its words say it is. referee.judge has the claims on those numbers.
+pub spec fn score_line(verdict: Verdict) -> [u8] {
+  (made, left, fewest) = (verdict.spins_made, verdict.spins_left, verdict.fewest)
+  spins = made.with_noun("spin")
+  over = made + left - fewest
+  match (verdict.is_solved, over == 0) {
+    (true, true) => "Solved in {spins}, the fewest possible!\n"
+    (true, false) => "Solved in {spins}. It can be done in {fewest}.\n"
+    (false, true) =>
+      "Not in order after {spins}. It takes {left} more, on course for the minimum of {fewest}.\n"
+    (false, false) =>
+      "Not in order after {spins}. It takes {left} more, {over} over the minimum of {fewest}.\n"
+  }
+}
 
 fn score(verdict: Verdict) -> Text {
   made = verdict.spins_made.with_noun("spin")

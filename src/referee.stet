@@ -12,7 +12,11 @@ pub data Verdict {
 
 pub fn judge(train: Train, spins: [Spin]) -> Verdict {
   require spins.all(spin => spin.end <= train.size())
+  claim result.reached.row() == replayed(train.row(), spins)
   claim result.is_solved == is_in_order(replayed(train.row(), spins))
+  claim result.spins_made == spins.size
+  claim result.spins_left == minimum(result.reached)
+  claim result.fewest == minimum(train)
 
   reached = train.after(spins)
   Verdict {
