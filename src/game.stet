@@ -5,13 +5,20 @@ import ./messages
 import ./notation
 import ./referee { Verdict }
 import ./solver
-import ./train { Spin, Train }
+import ./train { Spin, Train, is_in_order, replayed }
 
 const instructions = "Type the places to spin, as in 2-4 or 3, or else hint, check, undo or quit.\n"
 
+// `spins` are those that count, which leaves out any that were undone.
 pub type Game { start: Train, spins: List<Spin> = [], has_quit: Bool = false }
+  claim @spins.all(spin => spin.end <= @start.carriages.size)
+  claim every method { @start == old @start }
 
-pub fn Game.new(start: Train) -> Game { Game { start } }
+pub fn Game.new(start: Train) -> Game {
+  claim result.start == start and result.spins.is_empty() and not result.has_quit
+
+  Game { start }
+}
 
 pub fn Game.opening(self) -> Text {
   if @is_solved() { return messages.outcome(@verdict()) }
@@ -22,11 +29,29 @@ pub fn Game.opening(self) -> Text {
 
 pub fn Game.prompt(self) -> Text { "\nSpin {@spins.size + 1}> " }
 
-pub fn Game.is_solved(self) -> Bool { @verdict().is_solved }
+pub fn Game.is_solved(self) -> Bool {
+  claim result == is_in_order(replayed(@start.row(), @spins))
+
+  @verdict().is_solved
+}
 
 pub fn Game.is_over(self) -> Bool { @has_quit or @is_solved() }
 
 pub fn Game.answer(edit self, line: Str) -> Text {
+  spec word = line.trim()
+  spec is_command = word is "" | "help" | "hint" | "check" | "undo" | "quit"
+  claim @has_quit == (old @has_quit or word == "quit")
+  claim if word == "undo" { @spins == (old @spins)[..max(old @spins.size - 1, 0)] }
+  claim if is_command and word != "undo" { @spins == old @spins }
+  claim if not is_command and notation.parse_spins(line, @start.size()) returns spins {
+    @spins == old @spins + spins
+  }
+
+  // A line with a mistake in it changes nothing.
+  claim if not is_command and notation.parse_spins(line, @start.size()) fails _ {
+    identical(self, old self) and result.starts_with("Sorry, ")
+  }
+
   match line.trim() {
     "" | "help" => instructions
     "hint" => messages.hint(@train())
@@ -56,4 +81,9 @@ fn Game.make_spins(edit self, line: Str) -> Text {
 
 fn Game.train(self) -> Train { @start.after(@spins) }
 
-fn Game.verdict(self) -> Verdict { referee.judge(@start, @spins) }
+fn Game.verdict(self) -> Verdict {
+  claim result.spins_made == @spins.size and result.fewest == solver.minimum(@start)
+  claim result.reached.row() == replayed(@start.row(), @spins)
+
+  referee.judge(@start, @spins)
+}

@@ -1,4 +1,5 @@
 import ./samples { random_train, train_of }
+import ./search
 
 test "undo takes back the last spin, which then doesn't count" {
   var game = Game(train_of([-2, 1]))
@@ -30,4 +31,43 @@ test "a player who follows every hint wins in the fewest spins" (seed: Int) {
 test "a player who's lost gets the instructions again" {
   var game = Game(train_of([-2, 1]))
   expect game.answer(each("", " help ")) == instructions
+}
+
+type Choice = Int where 0 <= it < 6
+type Line = spin(Choice) | two_spins(Choice, Choice) | mistyped(Choice) | undo | hint | check
+
+test "a game shows the train and the counts that a plain history gives" (lines: List<Line>) {
+  names = ["1", "1-2", "1-3", "2", "2-3", "3"]  // This is the order of search.neighbors.
+  fewest = search.fewest_spins(3)
+  var game = Game(train_of([3, -1, 2])), history: List<List<i32>> = [[3, -1, 2]]
+  for line in lines {
+    (typed, made): (Text, List<Choice>) = match line {
+      :spin(one) => (names[one], [one])
+      :two_spins(one, other) => ("{names[one]}, {names[other]}", [one, other])
+      :mistyped(one) => ("{names[one]} 2-4", [])
+      :undo => ("undo", [])
+      :hint => ("hint", [])
+      :check => ("check", [])
+    }
+
+    for choice in made {
+      history.push(search.neighbors(history[history.size - 1])[choice])
+    }
+
+    if line is :undo and history.size > 1 { _ = history.pop() }
+    (row, spin_count) = (history[history.size - 1], history.size - 1)
+
+    reply = game.answer(typed)
+    if not made.is_empty() { expect reply.ends_with(drawing.draw(train_of(row))) }
+    if line is :hint { expect reply == messages.hint(train_of(row)) }
+    expect game.prompt() == "\nSpin {spin_count + 1}> "
+    expect game.is_over() == (row == [1, 2, 3])
+    expect game.answer("check") == messages.outcome(Verdict {
+      reached: train_of(row),
+      is_solved: fewest[row] == 0,
+      spins_made: spin_count,
+      spins_left: fewest[row],
+      fewest: 3,
+    })
+  }
 }
