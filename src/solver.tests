@@ -61,3 +61,23 @@ test "a long row of towers is solved" {
   train = samples.side_by_side(List.filled(each(9..=14), samples.tower))
   expect sorts_in(train, minimum(train))
 }
+
+// Nothing is carried over from one hint to the next, as it is within a solution.
+fn hints_sort_in(take train: Train, spin_count: Int) -> Bool {
+  for left in reverse 0..spin_count {
+    found = hint(train) else return false
+    if found.spins_left != left { return false }
+    train = train.after([found.spin])
+  }
+
+  hint(train) is none
+}
+
+test "hints alone sort handmade fortresses and near misses in the spins worked out by hand" {
+  for example in handmade() { expect hints_sort_in(example.train, example.minimum) }
+}
+
+test "hints alone sort a nested train in its minimum" (seed: Int, block_count: BlockCount) {
+  train = nested_train(seed, block_count)
+  expect hints_sort_in(train, minimum(train))
+}

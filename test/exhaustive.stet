@@ -1,4 +1,4 @@
-// Compares the solver with a breadth-first search of every train of 7 carriages.
+// Compares minimums, solutions and hints with a breadth-first search of every train of 7 carriages.
 import /src/solver
 import /src/train { Train }
 
@@ -15,7 +15,7 @@ fn spun(row: Row, first: Int, last: Int) -> Row {
 
 fn main() {
   sorted: Row = [1, 2, 3, 4, 5, 6, 7]
-  var seen = Set.of([sorted]), frontier: List<Row> = [sorted], spins = 0
+  var fewest = Map.of_pairs([(sorted, 0)]), frontier: List<Row> = [sorted], spins = 0
   while not frontier.is_empty() {
     var next = List<Row>()
     for row in frontier {
@@ -29,10 +29,21 @@ fn main() {
       for spin in solution { replayed = spun(replayed, spin.start, spin.end - 1) }
       if replayed != sorted { panic("the solution doesn't sort {train.carriages}") }
 
+      // The search has already met every train that's closer to sorted.
+      is_hint_right = match solver.hint(train) {
+        some(hint) => hint.spins_left == spins - 1
+          and fewest.get(spun(row, hint.spin.start, hint.spin.end - 1)) == spins - 1
+        none => spins == 0
+      }
+
+      if not is_hint_right { panic("the hint for {train.carriages} is wrong") }
+
       for first in 0..size {
         for last in first..size {
           neighbor = spun(row, first, last)
-          if seen.add(neighbor) { next.push(neighbor) }
+          if fewest.has(neighbor) { continue }
+          fewest[neighbor] = spins + 1
+          next.push(neighbor)
         }
       }
     }
@@ -41,5 +52,5 @@ fn main() {
     spins += 1
   }
 
-  if seen.size != train_count { panic("the search reached {seen.size} trains") }
+  if fewest.size != train_count { panic("the search reached {fewest.size} trains") }
 }
