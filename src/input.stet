@@ -3,8 +3,8 @@ import cores
 import io
 import ./notation
 import ./parts
-import ./short_numbers { separators }
 import ./train { Carriage, Train }
+import ./words { separators }
 
 pub fn read_train() -> Train {
   var input = Input {}, carriages = List<Carriage>()

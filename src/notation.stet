@@ -2,8 +2,9 @@
 //
 // A train is its carriages' numbers, with a minus on each that faces backward: "3 -1 2". A spin is
 // the first and last place of its stretch, counting from 1: "2-3", or "2" for one carriage.
-import ./short_numbers { Scanner, separators }
+import ./short_numbers { Scanner }
 import ./train { Carriage, Spin, Train }
+import ./words { numbers_in, separators, words_in }
 
 pub type Mistake =
   | not_a_carriage(Text)
