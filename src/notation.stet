@@ -3,24 +3,19 @@
 // A train is its carriages' numbers, with a minus on each that faces backward: "3 -1 2". A spin is
 // the first and last place of its stretch, counting from 1: "2-3", or "2" for one carriage.
 import ./short_numbers { Scanner }
-import ./train { Carriage, Spin, Train }
-import ./words { numbers_in, separators, words_in }
+import ./train { Carriage, Refusal, Spin, Train, is_true_of }
+import ./words { Words, number_in, numbers_in, separators, words_in }
 
 pub type Mistake =
   | not_a_carriage(Text)
   | not_a_spin(Text)
   | off_the_train(word: Text, train_size: Int)
 
-inline fn each_word<E>(text: [u8], visit: fn([u8]) fails E) {
-  var start = text.skip(0, separators)
-  while start < text.size {
-    end = start + text[start..].find_in_or_end(separators)
-    visit(text[start..end])
-    start = text.skip(end, separators)
-  }
-}
-
 pub fn parse_train(text: Str) -> Train {
+  claim if succeeds { result.carriages == numbers_in(text) }
+  claim (fails Mistake) == numbers_in(text).has(0)
+  claim if fails Refusal(reason) { is_true_of(reason, numbers_in(text)) }
+
   var carriages = List<Carriage>()
   parse_carriages(text, edit carriages)
   Train(carriages)
@@ -28,11 +23,19 @@ pub fn parse_train(text: Str) -> Train {
 
 // Adds the text's carriages to the list.
 pub fn parse_carriages(text: [u8], edit carriages: List<Carriage>) {
+  claim succeeds == not numbers_in(text).has(0)
+  claim if succeeds { carriages == old carriages + numbers_in(text) }
+
+  proof words.no_words([])
   var scanner = Scanner(), rest = text
   while not rest.is_empty() {
+    invariant carriages + numbers_in(rest) == old carriages + numbers_in(text)
+    invariant numbers_in(rest).has(0) == numbers_in(text).has(0)
+
     // A stretch ends with a whole word, so it only outgrows the scanner if that word is long.
     least = min(rest.size, short_numbers.max_bytes - 16)
     stretch = rest[..least + rest[least..].find_in_or_end(separators)]
+    proof words.split_at_break(rest, stretch.size)
     if stretch.size > short_numbers.max_bytes or not scanner.scan(stretch, edit carriages) {
       parse_word_by_word(stretch, edit carriages)
     }
@@ -42,25 +45,69 @@ pub fn parse_carriages(text: [u8], edit carriages: List<Carriage>) {
 }
 
 fn parse_word_by_word(text: [u8], edit carriages: List<Carriage>) {
-  each_word(text, word => {
+  claim succeeds == not numbers_in(text).has(0)
+  claim if succeeds { carriages == old carriages + numbers_in(text) }
+
+  for word in Words(text) {
+    spec done = words_in(text).size - _rest.remaining().size
+
+    invariant done >= 0 and _rest.remaining() == words_in(text)[done..]
+    invariant carriages == old carriages + numbers_in(text)[..done]
+      and not numbers_in(text)[..done].has(0)
+
     carriages.push(carriage_named(word) else fail Mistake.not_a_carriage(word.utf8_lossy()))
-  })
+  }
 }
 
 fn carriage_named(word: [u8]) -> Carriage? {
+  claim result == if number_in(word) == 0 { none } else { some(number_in(word)) }
+
   number = try word.to_int()
   if number == 0 { none } else { Carriage.of(number) }
 }
 
+// How a spin is written: its first and last place with a dash between, or else its only place.
+pub spec fn spells(word: [u8], spin: Spin) -> Bool {
+  (before, after) = word.cut('-')
+  before.parse_digits(10) == spin.start + 1 and (after else before).parse_digits(10) == spin.end
+}
+
+pub spec fn spells_all(text: [u8], spins: [Spin]) -> Bool {
+  words_in(text).size == spins.size and every at, spin in spins { spells(words_in(text)[at], spin) }
+}
+
 pub fn parse_spins(text: Str, train_size: Size) -> List<Spin> {
   claim if succeeds { result.all(spin => spin.end <= train_size) }
+  claim if succeeds { spells_all(text, result) }
+  claim if fails {
+    any word in words_in(text) { is_no_spin(word, train_size) }
+  }
 
   var spins = List<Spin>()
-  each_word(text, word => spins.push(parse_spin(word, train_size)))
+  for word in Words(text) {
+    invariant spins.size <= words_in(text).size
+      and _rest.remaining() == words_in(text)[spins.size..]
+    invariant every at, spin in spins {
+      spin.end <= train_size and spells(words_in(text)[at], spin)
+    }
+
+    spins.push(parse_spin(word, train_size))
+  }
+
   spins
 }
 
+pub spec fn is_no_spin(word: [u8], train_size: Int) -> Bool {
+  every spin: Spin { spin.end > train_size or not spells(word, spin) }
+}
+
 fn parse_spin(word: [u8], train_size: Size) -> Spin {
+  claim if succeeds {
+    spells(word, result) and result.end <= train_size
+  } else {
+    is_no_spin(word, train_size)
+  }
+
   (before, after) = word.cut('-')
   first = before.parse_digits(10) else fail Mistake.not_a_spin(word.utf8_lossy())
   last = (after else before).parse_digits(10) else fail Mistake.not_a_spin(word.utf8_lossy())

@@ -1,4 +1,4 @@
-// What a text's words are, and the numbers that they spell. The readers' claims are in these terms.
+// A text's words, and the numbers that they spell. The readers' claims are in these terms.
 
 pub const separators = ascii_set(" ,\t\r\n")
 
@@ -14,6 +14,33 @@ pub spec fn number_in(word: [u8]) -> i32 {
 }
 
 pub spec fn numbers_in(text: [u8]) -> [i32] { words_in(text).map(word => number_in(word)) }
+
+pub type Words { rest: [u8] }
+
+pub fn Words.new(text: [u8]) -> Words {
+  claim result.remaining() == words_in(text)
+
+  Words { rest: text }
+}
+
+pub spec fn Words.remaining(self) -> List<List<u8>> { words_in(@rest) }
+
+pub Words is Iterator {
+  fn next(edit self) -> [u8]? {
+    claim (old self).remaining() == if result is some(word) { [word] + @remaining() } else { [] }
+
+    text = @rest
+    start = text.skip(0, separators)
+    proof no_words(text[..start])
+    if start == text.size { return none }
+
+    end = start + text[start..].find_in_or_end(separators)
+    proof past_word(text, start, end)
+    proof split_at_break(text, end)
+    @rest = text[end..]
+    text[start..end]
+  }
+}
 
 // Cutting the text here doesn't cut a word.
 pub spec fn is_break(text: [u8], at: Int) -> Bool {
