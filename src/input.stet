@@ -4,16 +4,33 @@ import io
 import ./notation
 import ./parts
 import ./train { Carriage, Train }
-import ./words { separators }
+import ./words { numbers_in, separators }
 
 pub fn read_train() -> Train {
+  claim if succeeds {
+    any read_carriages returned read { result.carriages == read.0 }
+  }
+
+  Train(read_carriages().0)
+}
+
+// However the input is cut into chunks, the carriages are the numbers in all of it.
+fn read_carriages() -> (List<Carriage>, Input) {
+  claim never uses Stdin except [Input.next]
+  claim if succeeds {
+    result.1.has_ended and result.0 == numbers_in(result.1.handed_out)
+  }
+
+  proof words.no_words([])
   var input = Input {}, carriages = List<Carriage>()
   while parts.count_for(carriages.size) == 1 {
-    piece = input.next() else return Train(carriages)
+    invariant carriages == numbers_in(input.handed_out)
+
+    piece = input.next() else return (carriages, input)
     piece.parse(edit carriages)
   }
 
-  (all_carriages, _) = cores.fold_stream(
+  cores.fold_stream(
     input,
     Input.next,
     :in_order,
@@ -25,32 +42,77 @@ pub fn read_train() -> Train {
     },
     (edit so_far, take more) => so_far.extend(more),
   )
-
-  Train(all_carriages)
 }
 
-// `unfinished` is the start of a word that may go on in the next chunk.
-type Input { unfinished: List<u8> = [], has_ended: Bool = false }
+// `unfinished` is the start of a word that may go on in the next chunk. `handed_out` is all the
+// text that came before it.
+type Input {
+  unfinished: List<u8> = [],
+  has_ended: Bool = false,
+  handed_out: ProofOnly<List<u8>> = proof_only([]),
+}
+  claim if @has_ended {
+    @unfinished.is_empty()
+  } else {
+    @handed_out.size == 0 or separators.has(@handed_out[@handed_out.size - 1])
+  }
 
 // Whole words: one that may have begun in an earlier chunk, and then those in part of this one.
 type Piece { first_word: List<u8>, chunk: List<u8> = [], start: Size = 0, end: Size = 0 }
+  claim @start <= @end <= @chunk.size
+  claim @start == @end or separators.has(@chunk[@start])
+
+spec fn Piece.text(self) -> [u8] { @first_word + @chunk[@start..@end] }
+
+// All that a function has read from standard input so far.
+spec fn text_read() -> [u8] {
+  io.read_stdin_chunk.calls.flat_map(call => if call.result is some(some(chunk)) {
+    chunk
+  } else {
+    []
+  })
+}
 
 fn Input.next(edit self) -> Piece? {
+  // No byte is lost or doubled, and no word is cut in two.
+  claim if succeeds {
+    @handed_out + @unfinished == old @handed_out + old @unfinished + text_read()
+  }
+
+  claim if succeeds and result is some(piece) {
+    numbers_in(@handed_out) == numbers_in(old @handed_out) + numbers_in(piece.text())
+  }
+
+  claim if succeeds and result is none { @has_ended and @handed_out == old @handed_out }
+  claim if succeeds and @has_ended { old @has_ended or last io.read_stdin_chunk returned none }
+
   if @has_ended { return none }
   while io.read_stdin_chunk() is some(chunk) {
+    invariant @unfinished == old @unfinished + text_read()
+
     start = chunk.find_in_or_end(separators)
     @unfinished.extend(chunk[..start])
-    if chunk.find_last_where(byte => separators.has(byte)) is some(end) {
-      first_word = replace(edit @unfinished, copy chunk[end + 1..])
-      return Piece { first_word, chunk, start, end }
+    if chunk.find_last_where(byte => separators.has(byte)) is some(last) {
+      first_word = replace(edit @unfinished, copy chunk[last + 1..])
+      piece = Piece { first_word, chunk, start, end: last + 1 }
+      @handed_out = proof_only(@handed_out + piece.text())
+      proof words.split_at_break(@handed_out, (old @handed_out).size)
+      return piece
     }
   }
 
   @has_ended = true
-  Piece { first_word: @unfinished.take() }
+  piece = Piece { first_word: @unfinished.take() }
+  @handed_out = proof_only(@handed_out + piece.text())
+  proof words.split_at_break(@handed_out, (old @handed_out).size)
+  piece
 }
 
 fn Piece.parse(self, edit carriages: List<Carriage>) {
+  claim succeeds == not numbers_in(@text()).has(0)
+  claim if succeeds { carriages == old carriages + numbers_in(@text()) }
+
+  proof words.split_at_break(@text(), @first_word.size)
   notation.parse_carriages(@first_word, edit carriages)
   notation.parse_carriages(@chunk[@start..@end], edit carriages)
 }
