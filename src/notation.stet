@@ -117,8 +117,15 @@ fn parse_spin(word: [u8], train_size: Size) -> Spin {
 }
 
 pub fn train_text(train: Train) -> Text {
+  claim numbers_in(result) == train.carriages
+
+  proof words.no_words([])
   var text = ""
   for at, carriage in train.carriages {
+    invariant numbers_in(text) == train.carriages[..at] and (at > 0 or text.is_empty())
+
+    proof int_reads_back(carriage, 0)
+    proof words.one_more_word(text, signed_decimal(carriage))
     if at > 0 { text.push(' ') }
     text.add_int(carriage)
   }
@@ -126,15 +133,41 @@ pub fn train_text(train: Train) -> Text {
   text
 }
 
-pub fn spin_text(spin: Spin) -> Text { spins_text([spin]) }
+pub fn spin_text(spin: Spin) -> Text {
+  claim spells_all(result, [spin])
+
+  spins_text([spin])
+}
 
 pub fn spins_text(spins: [Spin]) -> Text {
+  claim spells_all(result, spins)
+
+  proof words.no_words([])
   var text = ""
   for at, spin in spins {
+    invariant spells_all(text, spins[..at]) and (at > 0 or text.is_empty())
+
+    proof spin_reads_back(spin)
+    proof words.one_more_word(text, spelling_of(spin))
     if at > 0 { text.push(' ') }
     if spin.end > spin.start + 1 { text.add("{spin.start + 1}-") }
     text.add_int(spin.end)
   }
 
   text
+}
+
+spec fn spelling_of(spin: Spin) -> [u8] {
+  if spin.end == spin.start + 1 { return decimal(spin.end) }
+  decimal(spin.start + 1) + ['-'] + decimal(spin.end)
+}
+
+proof fn spin_reads_back(spin: Spin) {
+  claim spells(spelling_of(spin), spin) and words.is_word(spelling_of(spin))
+
+  number_reads_back(spin.start + 1, 0)
+  number_reads_back(spin.end, 0)
+  if spin.end > spin.start + 1 {
+    prove spelling_of(spin).find('-') == decimal(spin.start + 1).size
+  }
 }

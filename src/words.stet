@@ -60,8 +60,12 @@ pub proof fn no_words(text: [u8]) {
   }
 }
 
+pub spec fn is_word(text: [u8]) -> Bool {
+  text.size > 0 and every byte in text { not separators.has(byte) }
+}
+
 pub proof fn one_word(text: [u8]) {
-  require text.size > 0, every byte in text { not separators.has(byte) }
+  require is_word(text)
   claim words_in(text) == [text]
 
   unfold words_in(text)
@@ -133,4 +137,12 @@ pub proof fn past_word(text: [u8], start: Int, end: Int) {
 
   split_at_break(text[..end], start)
   one_word(text[start..end])
+}
+
+pub proof fn one_more_word(text: [u8], word: [u8]) {
+  require is_word(word)
+  claim words_in(word) == [word] and words_in(text + [' '] + word) == words_in(text) + [word]
+
+  one_word(word)
+  words_around(text, ' ', word)
 }
