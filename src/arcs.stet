@@ -6,25 +6,45 @@
 //
 // An arc is oriented if its carriages face different ways. Spinning what's between the gaps at its
 // ends then brings them together, and splits their cycle in two.
+part proofs/arcs
+
 import masks
 import cpu/simd512
 import ./permutation { look_up_complements, with_values }
-import ./train { Train }
+import ./train { Spin, Train, moved, places_undo_carriages, spin_moves_places }
 
 // An arc and a way along it. Arc k is k on the way to carriage k + 1, and ~k on the way back.
 pub type Heading = Int
 
 pub fn count(train: Train) -> Size { train.size() + 1 }
 
-pub inline fn arc_of(heading: Heading) -> Int { heading ^ (heading >> 63) }
+pub inline fn arc_of(heading: Heading) -> Int {
+  claim result == arc_under(heading)
+
+  heading ^ (heading >> 63)
+}
+
+pub spec fn arc_under(heading: Int) -> Int { max(heading, ~heading) }
+
+pub spec fn is_on(train: Train, heading: Int) -> Bool { arc_under(heading) <= train.carriages.size }
+
+pub spec fn step(train: Train, heading: Int) -> Int {
+  opaque
+
+  train.carriage(train.place(heading + 1) - 1)
+}
 
 // Crosses the gap ahead, and takes the arc on its other side.
 pub inline fn next(train: Train, heading: Heading) -> Heading {
+  claim result == step(train, heading)
+
   train.carriage_at(train.place_of(heading + 1) - 1)
 }
 
 // Replaces each heading with the next.
 pub inline fn advance_all(train: Train, edit headings: [i32]) {
+  claim every at in 0..headings.size { headings[at] == step(train, (old headings)[at]) }
+
   look_up_complements(train.places, edit headings)
   look_up_complements(train.carriages, edit headings)
 }

@@ -3,20 +3,74 @@ import masks
 
 pub data Bits { words: List<u64> }
 
-pub fn Bits.new(limit: Size) -> Bits { Bits { words: List.filled(limit.ceil_div(64), u64(0)) } }
+// This is `has` for claims, and takes any number.
+pub spec fn Bits.holds(self, number: Int) -> Bool {
+  opaque
+
+  0 <= number < 64 * @words.size and has_bit(@words[number / 64], number % 64)
+}
+
+pub fn Bits.new(limit: Size) -> Bits {
+  claim result.words.size == limit.ceil_div(64)
+  claim every number: Int { not result.holds(number) }
+
+  Bits { words: List.filled(limit.ceil_div(64), u64(0)) }
+}
 
 pub inline fn bit_of(number: Int) -> u64 { u64(1) << (number & 63) }
 
-pub inline fn Bits.has(self, number: Int) -> Bool { @words[number >> 6] & bit_of(number) != 0 }
+pub inline fn Bits.has(self, number: Int) -> Bool {
+  claim result == @holds(number)
 
-pub inline fn Bits.add(edit self, number: Int) { @words[number >> 6] |= bit_of(number) }
+  @words[number >> 6] & bit_of(number) != 0
+}
 
-pub inline fn Bits.remove(edit self, number: Int) { @words[number >> 6] &= ~bit_of(number) }
+pub inline fn Bits.add(edit self, number: Int) {
+  claim @words.size == old @words.size
+  claim every other: Int {
+    @holds(other) == ((old self).holds(other) or other == number)
+  }
+
+  @words[number >> 6] |= bit_of(number)
+}
+
+pub inline fn Bits.remove(edit self, number: Int) {
+  claim @words.size == old @words.size
+  claim every other: Int {
+    @holds(other) == ((old self).holds(other) and other != number)
+  }
+
+  @words[number >> 6] &= ~bit_of(number)
+}
 
 pub fn Bits.add_all(edit self, other: Bits) {
   require other.words.size == @words.size
+  claim @words.size == old @words.size
+  claim every number: Int {
+    @holds(number) == ((old self).holds(number) or other.holds(number))
+  }
 
   for index, edit word in @words { word |= other.words[index] }
+}
+
+pub proof fn members_decide_bits(one: Bits, other: Bits) {
+  require one.words.size == other.words.size
+  require every number in 0..64 * one.words.size { one.holds(number) == other.holds(number) }
+  claim identical(one, other)
+
+  prove every index, word in one.words { other.words[index] == word } by {
+    prove every k in 0..64 { has_bit(word, k) == has_bit(other.words[index], k) } by {
+      unfold one.holds(64 * index + k)
+      unfold other.holds(64 * index + k)
+    }
+
+    same_bits(word, other.words[index])
+  }
+}
+
+proof fn same_bits(one: u64, other: u64) {
+  require every k in 0..64 { has_bit(one, k) == has_bit(other, k) }
+  claim one == other by bits
 }
 
 // Returns the members in this word that begin or end a run of consecutive ones.

@@ -11,6 +11,8 @@ pub spec fn value_at(row: [i32], key: Int) -> Int {
 }
 
 pub inline fn look_up(row: [i32], key: Int) -> Int {
+  claim result == value_at(row, key)
+
   // Signs are as good as random, so this doesn't branch on them.
   sign = key >> 63
   value = row.get((key ^ sign) - sign - 1) else return key
@@ -36,11 +38,17 @@ pub inline fn with_values<T: Owned>(
 // once the row outgrows a cache.
 pub simd fn look_up_complements(row: [i32], edit keys: [i32]) {
   require 1 <= row.size < 1 << 30, keys.size % 16 == 0
+  claim every at in 0..keys.size { keys[at] == value_at(row, ~Int((old keys)[at])) }
 
   simd.enable_gathers()
   simd512.enable()
   last = u32(row.size - 1)
   for group in 0..keys.size / 16 {
+    invariant every i in 0..keys.size {
+      keys[i]
+        == if i < 16 * group { value_at(row, ~Int((old keys)[i])) } else { Int((old keys)[i]) }
+    }
+
     edit lanes = keys[16 * group..16 * group + 16]
     var at = [u32(0); 16], values = [i32(0); 16], negatives = [i32(0); 16]
 

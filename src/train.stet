@@ -70,6 +70,10 @@ spec fn row_of(carriages: [Carriage]) -> [Int] { carriages.map(carriage => Int(c
 
 pub spec fn Train.row(self) -> [Int] { row_of(@carriages) }
 
+pub spec fn Train.is_spun_from(self, before: Train, spin: Spin) -> Bool {
+  spin.end <= before.carriages.size and @row() == spun(before.row(), spin)
+}
+
 // What a refusal says about the carriages that were given.
 pub spec fn is_true_of(reason: Refusal, carriages: [Carriage]) -> Bool {
   match reason {
@@ -152,6 +156,11 @@ pub fn Train.size(self) -> Size { @carriages.size }
 pub inline fn Train.carriage_at(self, place: Int) -> Int { permutation.look_up(@carriages, place) }
 
 pub inline fn Train.place_of(self, carriage: Int) -> Int { permutation.look_up(@places, carriage) }
+
+// These are the same two for claims, whose numbers have no limit.
+pub spec fn Train.carriage(self, place: Int) -> Int { permutation.value_at(@carriages, place) }
+
+pub spec fn Train.place(self, carriage: Int) -> Int { permutation.value_at(@places, carriage) }
 
 pub fn Train.is_sorted(self) -> Bool {
   claim result == is_in_order(@row())

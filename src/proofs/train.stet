@@ -40,3 +40,34 @@ proof fn moved_places_match(
   require every at, place in old_places { places[at] == moved(place, spin) }
   claim are_places_of(places, carriages)
 }
+
+pub proof fn places_undo_carriages(train: Train, key: Int) {
+  spec size = train.carriages.size
+  claim train.place(train.carriage(key)) == key and train.carriage(train.place(key)) == key
+  claim if 1 <= key.abs() <= size {
+    1 <= train.carriage(key).abs() <= size and 1 <= train.place(key).abs() <= size
+  }
+
+  if 1 <= key.abs() <= size { none_is_missing(train, key.abs()) }
+}
+
+pub proof fn spin_moves_places(before: Train, after: Train, spin: Spin, carriage: Int) {
+  require after.is_spun_from(before, spin)
+  claim after.carriages.size == before.carriages.size
+  claim after.place(carriage) == moved(before.place(carriage), spin)
+
+  prove is_spun(after.carriages, before.carriages, spin)
+
+  places_undo_carriages(before, carriage)
+  places_undo_carriages(after, moved(before.place(carriage), spin))
+}
+
+pub proof fn row_decides_train(one: Train, other: Train) {
+  require one.row() == other.row()
+  claim identical(one, other)
+
+  prove one.carriages == other.carriages
+  prove every at, place in one.places { other.places[at] == place } by {
+    none_is_missing(one, at + 1)
+  }
+}
