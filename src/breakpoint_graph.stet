@@ -13,7 +13,13 @@ pub type Graph {
   landmarks: Landmarks,
 }
 
-pub fn Graph.new(train: Train) -> Graph { Graph.in_parts(train, parts.count_for(train.size())) }
+pub spec fn Graph.is_of(self, train: Train) -> Bool { @landmarks.are_of(train) }
+
+pub fn Graph.new(train: Train) -> Graph {
+  claim result.is_of(train)
+
+  Graph.in_parts(train, parts.count_for(train.size()))
+}
 
 fn Graph.in_parts(train: Train, part_count: PartCount) -> Graph {
   Graph.of_landmarks(train, Landmarks(train, part_count), part_count)
@@ -21,12 +27,17 @@ fn Graph.in_parts(train: Train, part_count: PartCount) -> Graph {
 
 // Spins this graph's train, and returns its new graph.
 pub fn Graph.after(take self, edit train: Train, spin: Spin) -> Graph {
+  proved require @is_of(train)
+  claim train.is_spun_from(old train, spin) and result.is_of(train)
+
   var landmarks = take @landmarks
   landmarks.spin(edit train, spin)
   Graph.of_landmarks(train, landmarks, parts.count_for(train.size()))
 }
 
 fn Graph.of_landmarks(train: Train, take landmarks: Landmarks, part_count: PartCount) -> Graph {
+  claim identical(result.landmarks, old landmarks)
+
   LongCycles { count, tangle } = landmarks.long_cycles(train)
 
   // A train's short cycles may all be at one end, so smaller parts share them out better.

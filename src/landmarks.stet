@@ -3,14 +3,14 @@
 // Each step around a cycle has to wait for memory that the step before it chose. So one arc in each
 // block is a landmark, and the legs between landmarks are walked many at a time, on every core.
 // What's left is a far smaller graph of landmarks, and the cycles that have none, which are short.
-part proofs/legs, proofs/walkers
+part proofs/legs, proofs/walkers, proofs/broken_legs
 
 import masks
 import cpu/simd512
-import ./arcs { Heading, arc_of, arc_under, is_on, step, steps_back }
+import ./arcs { Heading, arc_of, arc_under, is_on, leaves_break, step, steps_back }
 import ./bits { Bits }
 import ./parts { PartCount }
-import ./train { Spin, Train }
+import ./train { Spin, Train, places_undo_carriages }
 
 const block_bits = 7
 
@@ -154,19 +154,53 @@ inline fn link_legs(train: Train, walkers: [Walker], edit links: [u32], edit lin
 
 // Spins the train, and walks again just the legs that went through the two gaps that it broke.
 pub fn Landmarks.spin(edit self, edit train: Train, spin: Spin) {
-  var loose_exits = List<Int>()
-  for gap in [spin.start, spin.end] {
-    for heading in [train.carriage_at(gap), -train.carriage_at(gap + 1)] {
-      if walk_to_landmark(train, heading, edit @reached, is_reached: false) is some(exit) {
-        loose_exits.push(exit)
+  require spin.end <= train.size()
+  proved require @are_of(train)
+  claim train.is_spun_from(old train, spin) and @are_of(train)
+
+  loose_exits = remove_broken_legs(train, spin, edit @reached)
+  train.spin(spin)
+  proof other_legs_stay(old train, train, spin, old self, @reached, loose_exits)
+  spec kept = @reached
+  for done, exit in loose_exits {
+    invariant @links.size == (old self).links.size
+      and includes(@reached, kept)
+      and has_only_traced(train, @reached)
+    invariant every at, far_exit in @links {
+      if loose_exits[..done].has(at) {
+        is_walked(train, @reached, at, far_exit)
+      } else {
+        far_exit == (old self).links[at]
       }
+    }
+
+    proof sets_out(train, exit)
+    @reached.add(arc_of(heading_of(exit)))
+    @links[exit] = u32(finish_leg(train, proof_only(exit), heading_of(exit), edit @reached))
+  }
+
+  proof all_legs_are_back(train, (old self).links, kept, loose_exits, self)
+}
+
+// Walks away from both sides of both gaps, and returns the exits that it comes to.
+fn remove_broken_legs(train: Train, spin: Spin, edit reached: Bits) -> List<Int> {
+  proved require spin.end <= train.size()
+  claim is_removed(train, sides_of(train, spin), old reached, reached, result)
+
+  var loose_exits = List<Int>()
+  for done, place in [spin.start, ~spin.start, spin.end, ~spin.end] {
+    invariant is_removed(train, sides_of(train, spin)[..done], old reached, reached, loose_exits)
+
+    proof places_undo_carriages(train, place)
+    heading = train.carriage_at(place)
+    prove heading == sides_of(train, spin)[done]
+    if walk_to_landmark(train, heading, edit reached, is_reached: false) is some(exit) {
+      proof exit_is_at_stop(train, exit)
+      loose_exits.push(exit)
     }
   }
 
-  train.spin(spin)
-  for exit in loose_exits {
-    @links[exit] = u32(finish_leg(train, proof_only(exit), heading_of(exit), edit @reached))
-  }
+  loose_exits
 }
 
 // Returns the exit at the leg's far end.

@@ -43,9 +43,13 @@ pub fn solve(train: Train) -> List<Spin> {
 }
 
 fn choose_spins(take train: Train, take graph: Graph) -> List<Spin> {
+  proved require graph.is_of(train)
+
   var spins = List<Spin>()
   total = graph.minimum()
   while spins.size < total {
+    invariant graph.is_of(train)
+
     if graph.hurdles.count == 0 and train.size() <= scoreboard.max_carriages {
       scoreboard.solve(train, edit spins)
       break
