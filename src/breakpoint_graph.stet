@@ -2,7 +2,7 @@
 import ./arcs
 import ./cycles
 import ./hurdles { Hurdles }
-import ./landmarks { Landmarks, LongCycles }
+import ./landmarks { Landmarks, LongCycles, train_decides_landmarks }
 import ./parts { PartCount }
 import ./train { Spin, Train }
 
@@ -13,7 +13,23 @@ pub type Graph {
   landmarks: Landmarks,
 }
 
-pub spec fn Graph.is_of(self, train: Train) -> Bool { @landmarks.are_of(train) }
+pub spec fn Graph.is_of(self, train: Train) -> Bool {
+  opaque
+
+  if Graph.of_landmarks(train, @landmarks, parts.count_for(train.size())) returns rebuilt {
+    return @landmarks.are_of(train) and identical(self, rebuilt)
+  }
+
+  false
+}
+
+// A graph that has been updated for a spin is the same as a new one.
+pub proof fn train_decides_graph(train: Train, one: Graph, other: Graph) {
+  require one.is_of(train), other.is_of(train)
+  claim identical(one, other)
+
+  train_decides_landmarks(train, one.landmarks, other.landmarks)
+}
 
 pub fn Graph.new(train: Train) -> Graph {
   claim result.is_of(train)

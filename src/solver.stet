@@ -2,14 +2,28 @@
 //
 // The theory behind the choice isn't proved here, so each answer is checked before it's given out.
 import ./arcs
-import ./breakpoint_graph { Graph, spin_between }
+import ./breakpoint_graph { Graph, spin_between, train_decides_graph }
 import ./hurdles { Hurdles }
 import ./oriented
 import ./parts
 import ./scoreboard
-import ./train { Spin, Train, is_in_order, replayed }
+import ./train { Spin, Train, is_in_order, replayed, row_decides_train }
 
-pub fn minimum(train: Train) -> Int { Graph(train).minimum() }
+pub fn minimum(train: Train) -> Int {
+  // It doesn't matter whether the graph is new, or has been updated for a spin.
+  claim every graph: Graph {
+    if graph.is_of(train) { graph.minimum() == result }
+  }
+
+  new_graph = Graph(train)
+  prove every graph: Graph {
+    if graph.is_of(train) { identical(graph, new_graph) }
+  } by {
+    train_decides_graph(train, graph, new_graph)
+  }
+
+  new_graph.minimum()
+}
 
 // The first spin of a shortest solution, and the minimum after it.
 pub data Hint { spin: Spin, spins_left: Int }
@@ -18,15 +32,28 @@ pub data Hint { spin: Spin, spins_left: Int }
 pub fn hint(take train: Train) -> Hint? {
   claim (result is none) == is_in_order((old train).row())
   claim if result is some(found) { found.spins_left == minimum(old train) - 1 }
-  tested claim if result is some(found) {
-    minimum((old train).after([found.spin])) == minimum(old train) - 1
+  claim if result is some(found) { found.spin.end <= (old train).size() }
+
+  // The hint lowers the minimum by one, as worked out afresh for the train that it leaves.
+  claim if result is some(found)
+      and (old train).after([found.spin]) returns spun
+      and minimum(spun) returns left {
+    left == minimum(old train) - 1
   }
 
   if train.is_sorted() { return none }
   graph = Graph(train)
   spin = choose_spin(train, graph)
   spins_left = graph.minimum() - 1
-  if graph.after(edit train, spin).minimum() != spins_left { panic("the hint would waste a spin") }
+  spun_graph = graph.after(edit train, spin)
+  if spun_graph.minimum() != spins_left { panic("the hint would waste a spin") }
+  prove train.row() == replayed((old train).row(), [spin])
+  prove every other: Train {
+    if other.row() == train.row() { identical(other, train) }
+  } by {
+    row_decides_train(train, other)
+  }
+
   Hint { spin, spins_left }
 }
 
