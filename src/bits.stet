@@ -59,11 +59,6 @@ pub proof fn members_decide_bits(one: Bits, other: Bits) {
   claim identical(one, other)
 
   prove every index, word in one.words { other.words[index] == word } by {
-    prove every k in 0..64 { has_bit(word, k) == has_bit(other.words[index], k) } by {
-      unfold one.holds(64 * index + k)
-      unfold other.holds(64 * index + k)
-    }
-
     same_bits(word, other.words[index])
   }
 }

@@ -21,11 +21,8 @@ fn read_carriages() -> (List<Carriage>, Input) {
     result.1.has_ended and result.0 == numbers_in(result.1.handed_out)
   }
 
-  proof words.no_words([])
   var input = Input {}, carriages = List<Carriage>()
   while parts.count_for(carriages.size) == 1 {
-    invariant carriages == numbers_in(input.handed_out)
-
     piece = input.next() else return (carriages, input)
     piece.parse(edit carriages)
   }

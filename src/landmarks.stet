@@ -126,15 +126,7 @@ inline fn link_legs(train: Train, walkers: [Walker], edit links: [u32], edit lin
     }
   }
 
-  for part, walker in walkers {
-    invariant every exit in 0..links.size {
-      if is_done(train, walkers, old links, exit)
-          or (linked.holds(exit) and not (old linked).holds(exit))
-          or any at in 0..part { has_exit(walkers[at].legs, exit) } {
-        is_done(train, walkers, links, exit)
-      }
-    }
-
+  for walker in walkers {
     spec (earlier_links, earlier_linked) = (links, linked)
     for done, (one, other) in walker.legs {
       invariant every exit in 0..links.size {
@@ -163,9 +155,6 @@ pub fn Landmarks.spin(edit self, edit train: Train, spin: Spin) {
   proof other_legs_stay(old train, train, spin, old self, @reached, loose_exits)
   spec kept = @reached
   for done, exit in loose_exits {
-    invariant @links.size == (old self).links.size
-      and includes(@reached, kept)
-      and has_only_traced(train, @reached)
     invariant every at, far_exit in @links {
       if loose_exits[..done].has(at) {
         is_walked(train, @reached, at, far_exit)
@@ -188,14 +177,9 @@ fn remove_broken_legs(train: Train, spin: Spin, edit reached: Bits) -> List<Int>
   claim is_removed(train, sides_of(train, spin), old reached, reached, result)
 
   var loose_exits = List<Int>()
-  for done, place in [spin.start, ~spin.start, spin.end, ~spin.end] {
-    invariant is_removed(train, sides_of(train, spin)[..done], old reached, reached, loose_exits)
-
-    proof places_undo_carriages(train, place)
+  for place in [spin.start, ~spin.start, spin.end, ~spin.end] {
     heading = train.carriage_at(place)
-    prove heading == sides_of(train, spin)[done]
     if walk_to_landmark(train, heading, edit reached, is_reached: false) is some(exit) {
-      proof exit_is_at_stop(train, exit)
       loose_exits.push(exit)
     }
   }
@@ -233,11 +217,8 @@ inline fn walk_to_landmark(
     }
   }
 
-  proof first_step(train, start, start)
   var heading = start
   loop {
-    invariant is_on(train, heading) and leads(train, start, heading)
-    invariant only_sets(reached, old reached, is_reached, train, start)
     invariant every to: Int {
       if leads(train, start, to) {
         leads(train, heading, to) or reached.holds(arc_under(to)) == is_reached
@@ -271,14 +252,12 @@ simd fn Walker.walk(edit self, train: Train, start: Int, end: Int, take linked: 
   var busy = 0, exit = start
   loop {
     invariant 0 <= busy <= lane_count and exit >= start and @follows(old self, train)
-    invariant is_accounted(start, exit, origins[..busy], @legs, linked, old linked)
     invariant every lane in 0..busy { is_walking(train, @reached, origins[lane], headings[lane]) }
 
-    while busy < lane_count and exit < end {
-      invariant 0 <= busy <= lane_count and exit >= start and @follows(old self, train)
-      invariant is_accounted(start, exit, origins[..busy], @legs, linked, old linked)
-      invariant every lane in 0..busy { is_walking(train, @reached, origins[lane], headings[lane]) }
+    // No exit is dropped: it has its leg already, or a lane.
+    invariant is_accounted(start, exit, origins[..busy], @legs, linked, old linked)
 
+    while busy < lane_count and exit < end {
       proof sets_out(train, exit)
       (headings[busy], origins[busy]) = (i32(heading_of(exit)), u32(exit))
       @reached.add(arc_of(heading_of(exit)))
@@ -320,11 +299,6 @@ simd fn Walker.walk(edit self, train: Train, start: Int, end: Int, take linked: 
       var arrived = masks.bitmask_x64(k => is_landmark(on[64 * group + k]))
       while arrived != 0 {
         invariant 0 <= busy <= lane_count and @follows(old self, train)
-        invariant is_accounted(start, exit, origins[..busy], @legs, linked, old linked)
-        invariant every lane in 0..busy {
-          has_stepped(train, @reached, origins[lane], headings[lane])
-        }
-
         invariant every lane in 0..busy {
           is_stop(headings[lane])
             == if lane < 64 * group {

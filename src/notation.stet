@@ -87,9 +87,6 @@ pub fn parse_spins(text: Str, train_size: Size) -> List<Spin> {
   for word in Words(text) {
     invariant spins.size <= words_in(text).size
       and _rest.remaining() == words_in(text)[spins.size..]
-    invariant every at, spin in spins {
-      spin.end <= train_size and spells(words_in(text)[at], spin)
-    }
 
     spins.push(parse_spin(word, train_size))
   }
@@ -119,7 +116,6 @@ fn parse_spin(word: [u8], train_size: Size) -> Spin {
 pub fn train_text(train: Train) -> Text {
   claim numbers_in(result) == train.carriages
 
-  proof words.no_words([])
   var text = ""
   for at, carriage in train.carriages {
     invariant numbers_in(text) == train.carriages[..at] and (at > 0 or text.is_empty())
@@ -142,7 +138,6 @@ pub fn spin_text(spin: Spin) -> Text {
 pub fn spins_text(spins: [Spin]) -> Text {
   claim spells_all(result, spins)
 
-  proof words.no_words([])
   var text = ""
   for at, spin in spins {
     invariant spells_all(text, spins[..at]) and (at > 0 or text.is_empty())
@@ -164,10 +159,4 @@ spec fn spelling_of(spin: Spin) -> [u8] {
 
 proof fn spin_reads_back(spin: Spin) {
   claim spells(spelling_of(spin), spin) and words.is_word(spelling_of(spin))
-
-  number_reads_back(spin.start + 1, 0)
-  number_reads_back(spin.end, 0)
-  if spin.end > spin.start + 1 {
-    prove spelling_of(spin).find('-') == decimal(spin.start + 1).size
-  }
 }

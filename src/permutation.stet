@@ -44,11 +44,6 @@ pub simd fn look_up_complements(row: [i32], edit keys: [i32]) {
   simd512.enable()
   last = u32(row.size - 1)
   for group in 0..keys.size / 16 {
-    invariant every i in 0..keys.size {
-      keys[i]
-        == if i < 16 * group { value_at(row, ~Int((old keys)[i])) } else { Int((old keys)[i]) }
-    }
-
     edit lanes = keys[16 * group..16 * group + 16]
     var at = [u32(0); 16], values = [i32(0); 16], negatives = [i32(0); 16]
 
@@ -91,7 +86,6 @@ pub fn inverse(row: [i32], part_count: PartCount) -> List<i32> {
 
   var keys = List.filled(row.size, i32(0))
   keys.parallel_chunks(parts.size_of_each(row.size, part_count), (start, edit part) => {
-    invariant keys.size == row.size and has_right_keys(keys, 0, row)
     invariant has_all_keys(keys[..min(start, keys.size)], 0, row, row.size)
 
     if part_count == 1 { invert_whole(row, edit part) } else { invert_part(row, start, edit part) }
@@ -106,9 +100,6 @@ fn invert_whole(row: [i32], edit keys: [i32]) {
   claim has_all_keys(keys, 0, row, row.size)
 
   for at, value in row {
-    invariant if has_right_keys(old keys, 0, row) { has_right_keys(keys, 0, row) }
-    invariant has_all_keys(keys, 0, row, at)
-
     sign = value >> 31
     if edit keys.get(Int(value).abs() - 1) is some(key) { key = (i32(at + 1) ^ sign) - sign }
   }
@@ -126,15 +117,10 @@ simd fn invert_part(row: [i32], start: Int, edit part: [i32]) {
   var offsets = [u32.max_value(); batch_size], keys = [i32(0); batch_size]
   var chosen = [u8(0); batch_size]
   for first in 0..row.size by batch_size {
-    invariant if has_right_keys(old part, start, row) { has_right_keys(part, start, row) }
-    invariant has_all_keys(part, start, row, first)
     invariant every k in 0..batch_size { is_key_for(keys[k], offsets[k], start, row) }
 
     batch = row[first..].first_items(batch_size)
     for k, value in batch {
-      invariant every j in 0..batch_size { is_key_for(keys[j], offsets[j], start, row) }
-      invariant every j in 0..k { offsets[j] == offset_of(row[first + j], start) }
-
       // An offset before the part wraps around to beyond it.
       offsets[k] = u32.wrap(if value < 0 { ~value } else { value - 1 }) -% u32(start)
       key = i32(first + 1) + i32(k)
@@ -170,11 +156,6 @@ simd fn invert_part(row: [i32], start: Int, edit part: [i32]) {
       part[offsets[k]] = keys[k]
     }
   }
-}
-
-spec fn offset_of(value: i32, start: Int) -> Int {
-  offset = Int(value).abs() - 1 - start
-  if offset < 0 { offset + (1 << 32) } else { offset }
 }
 
 // An offset of 2^30 or more is beyond any part.

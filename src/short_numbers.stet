@@ -36,12 +36,7 @@ pub simd fn Scanner.scan(edit self, text: [u8], edit numbers: List<i32>) -> Bool
 
   simd512.enable()
   count = @find_words(text) else return false
-  for at in 0..count {
-    invariant every k in 0..at { is_value_of(@numbers[k], @words[k]) }
-
-    @numbers[at] = value_of(@words[at])
-  }
-
+  for at in 0..count { @numbers[at] = value_of(@words[at]) }
   if @numbers[..count].count(number => number == 0) > 0 { return false }
   proof values_are_written(text, @words[..count], @numbers[..count], text.size)
   numbers.extend(@numbers[..count])
@@ -64,7 +59,6 @@ inline fn Scanner.find_words(edit self, text: [u8]) -> Int? {
   var count = 0, wrong: u64 = 0, last_digits: u64 = 0, last_signs: u64 = 0
   for block in 0..text.size / 64 + 1 {
     invariant count == ends_before(text, 64 * block) and has_tails(@words, text, 64 * block)
-    invariant 0 <= count <= 32 * block
     invariant if wrong == 0 { is_well_formed(text, 64 * block) }
     invariant has_bit(last_digits, 63) == is_digit_at(text, 64 * block - 1)
     invariant has_bit(last_signs, 63) == is_sign_at(text, 64 * block - 1)
@@ -74,17 +68,12 @@ inline fn Scanner.find_words(edit self, text: [u8]) -> Int? {
     digits = masks.bitmask_x64(k => bytes[k] -% '0' < 10)
     signs = masks.bitmask_x64(k => (bytes[k] == '-') | (bytes[k] == '+'))
     blanks = masks.bitmask_x64(k => is_separator(bytes[k]))
-    prove every k in 0..64 { bytes[k] == byte_at(text, at + k) }
     prove every k in 0..64 { has_bit(digits, k) == is_digit_at(text, at + k) }
-    prove every k in 0..64 { has_bit(signs, k) == is_sign_at(text, at + k) }
-    prove every k in 0..64 { has_bit(blanks, k) == separators.has(byte_at(text, at + k)) }
     after_digit = shifted(digits, last_digits)
     after_sign = shifted(signs, last_signs)
     faults = ~(digits | signs | blanks) | (after_sign & ~digits) | (after_digit & signs)
     prove if faults == 0 {
       every i in at..at + 64 { is_fine_at(text, i) }
-    } by {
-      faultless(digits, signs, blanks, after_digit, after_sign, text, at)
     }
 
     wrong |= faults
@@ -99,8 +88,6 @@ inline fn Scanner.find_words(edit self, text: [u8]) -> Int? {
     count += ends.count_ones()
   }
 
-  proof no_end_beyond(text, 64 * (text.size / 64 + 1))
-  proof ends_only_grow(text, text.size + 1)
   if wrong == 0 { count } else { none }
 }
 

@@ -75,8 +75,6 @@ fn choose_spins(take train: Train, take graph: Graph) -> List<Spin> {
   var spins = List<Spin>()
   total = graph.minimum()
   while spins.size < total {
-    invariant graph.is_of(train)
-
     if graph.hurdles.count == 0 and train.size() <= scoreboard.max_carriages {
       scoreboard.solve(train, edit spins)
       break

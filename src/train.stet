@@ -179,7 +179,6 @@ pub fn Train.spin(edit self, spin: Spin) {
   part_size = parts.size_of_each(@size(), parts.count_for(@size()))
   turn_around(edit @carriages, spin)
   @places.parallel_chunks(part_size, (start, edit part) => {
-    invariant @places.size == (old self).places.size
     invariant every at, place in (old self).places {
       @places[at] == if at < start { moved(place, spin) } else { place }
     }
@@ -196,12 +195,7 @@ pub fn Train.after(take self, spins: [Spin]) -> Train {
 
   if spins.is_empty() { return self }
   var carriages = take @carriages
-  for done, spin in spins {
-    invariant is_complete(carriages) and carriages.size == (old self).size()
-    invariant row_of(carriages) == replayed((old self).row(), spins[..done])
-
-    turn_around(edit carriages, spin)
-  }
+  for spin in spins { turn_around(edit carriages, spin) }
 
   places = places_of(carriages)
   Train { carriages, places }
@@ -240,6 +234,7 @@ simd fn reverse_and_negate(edit stretch: [Carriage]) {
   // The loops take ever narrower steps toward the middle, and all keep the same invariant.
   var done: Size = 0
   while stretch.size - 2 * done >= 16 {
+    // Only the middle is still to be turned.
     invariant has_turned_ends(stretch, old stretch, done)
 
     swap_ends<16>(edit stretch, done)
@@ -254,6 +249,7 @@ simd fn reverse_and_negate(edit stretch: [Carriage]) {
   }
 
   while stretch.size - 2 * done >= 1 {
+    // Once this ends, there's no middle left.
     invariant has_turned_ends(stretch, old stretch, done)
 
     swap_ends<1>(edit stretch, done)

@@ -53,11 +53,7 @@ pub proof fn no_words(text: [u8]) {
   require every byte in text { separators.has(byte) }
   claim words_in(text) == []
 
-  unfold words_in(text)
-  if text.size > 0 {
-    no_words(text[1..])
-    unfold words_in(text[1..])
-  }
+  if text.size > 0 { no_words(text[1..]) }
 }
 
 pub spec fn is_word(text: [u8]) -> Bool {
@@ -67,8 +63,6 @@ pub spec fn is_word(text: [u8]) -> Bool {
 pub proof fn one_word(text: [u8]) {
   require is_word(text)
   claim words_in(text) == [text]
-
-  unfold words_in(text)
 }
 
 proof fn parts_around(left: [u8], separator: u8, right: [u8]) {
@@ -94,9 +88,6 @@ pub proof fn words_around(left: [u8], separator: u8, right: [u8]) {
   claim words_in(left + [separator] + right) == words_in(left) + words_in(right)
 
   parts_around(left, separator, right)
-  unfold words_in(left + [separator] + right)
-  unfold words_in(left)
-  unfold words_in(right)
 }
 
 pub proof fn split_at_break(text: [u8], at: Int) {
@@ -107,13 +98,9 @@ pub proof fn split_at_break(text: [u8], at: Int) {
   no_words([])
   if 0 < at < text.size {
     if separators.has(text[at]) {
-      prove text == text[..at] + [text[at]] + text[at + 1..]
-      prove text[at..] == text[..0] + [text[at]] + text[at + 1..]
       words_around(text[..at], text[at], text[at + 1..])
       words_around(text[..0], text[at], text[at + 1..])
     } else {
-      prove text == text[..at - 1] + [text[at - 1]] + text[at..]
-      prove text[..at] == text[..at - 1] + [text[at - 1]] + text[..0]
       words_around(text[..at - 1], text[at - 1], text[at..])
       words_around(text[..at - 1], text[at - 1], text[..0])
     }
@@ -136,7 +123,6 @@ pub proof fn past_word(text: [u8], start: Int, end: Int) {
   claim numbers_in(text[..end]) == numbers_in(text[..start]) + [number_in(text[start..end])]
 
   split_at_break(text[..end], start)
-  one_word(text[start..end])
 }
 
 pub proof fn one_more_word(text: [u8], word: [u8]) {

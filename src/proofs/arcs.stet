@@ -6,9 +6,6 @@ pub proof fn steps_back(train: Train, heading: Int) {
   claim is_on(train, step(train, heading)) == is_on(train, heading)
 
   places_undo_carriages(train, heading + 1)
-  places_undo_carriages(train, train.place(heading + 1) - 1)
-  unfold step(train, heading)
-  unfold step(train, ~step(train, heading))
 }
 
 // The heading leaves one of the two gaps that the spin breaks.
@@ -18,9 +15,6 @@ pub spec fn leaves_break(train: Train, spin: Spin, heading: Int) -> Bool {
 
 pub proof fn breaks_have_two_sides(train: Train, spin: Spin, heading: Int) {
   claim leaves_break(train, spin, step(train, heading)) == leaves_break(train, spin, ~heading)
-
-  places_undo_carriages(train, train.place(heading + 1) - 1)
-  unfold step(train, heading)
 }
 
 pub proof fn spin_keeps_other_steps(before: Train, after: Train, spin: Spin, heading: Int) {
@@ -34,6 +28,4 @@ pub proof fn spin_keeps_other_steps(before: Train, after: Train, spin: Spin, hea
   spin_moves_places(before, after, spin, step(before, heading))
   places_undo_carriages(before, before.place(heading + 1) - 1)
   places_undo_carriages(after, step(before, heading))
-  unfold step(before, heading)
-  unfold step(after, heading)
 }

@@ -54,8 +54,6 @@ proof fn sides_leave_breaks(train: Train, spin: Spin, heading: Int) {
   claim if leaves_break(train, spin, heading) { is_on(train, heading) }
 
   places_undo_carriages(train, heading)
-  places_undo_carriages(train, spin.start)
-  places_undo_carriages(train, ~spin.start)
   places_undo_carriages(train, spin.end)
   places_undo_carriages(train, ~spin.end)
 }
@@ -69,9 +67,7 @@ proof fn one_heading_after_spin(before: Train, after: Train, spin: Spin, heading
   claim sides.has(~heading) or step(before, heading) == step(after, heading)
 
   sides_leave_breaks(before, spin, ~heading)
-  sides_leave_breaks(before, spin, step(before, heading))
   sides_leave_breaks(before, spin, step(after, heading))
-  arcs.breaks_have_two_sides(before, spin, heading)
   arcs.breaks_have_two_sides(after, spin, heading)
   arcs.spin_keeps_other_steps(before, after, spin, heading)
   arcs.spin_keeps_other_steps(before, after, spin, ~heading)
@@ -85,10 +81,6 @@ proof fn spin_differs_at_sides(before: Train, after: Train, spin: Spin) {
   claim differ_at(before, after, sides) and differ_at(after, before, sides)
   claim exit_count_of(after) == exit_count_of(before)
 
-  arcs.spin_keeps_other_steps(before, after, spin, 0)
-  unfold exit_count_of(before)
-  unfold exit_count_of(after)
-  prove every side in sides { is_on(before, side) } by { sides_leave_breaks(before, spin, side) }
   prove every heading in ~before.carriages.size..before.carriages.size + 1 {
     sides.has(step(before, heading)) == sides.has(~heading)
       and sides.has(step(after, heading)) == sides.has(~heading)
@@ -117,7 +109,6 @@ proof fn steps_are_shared(
 
   second = step(one, from)
   steps_back(one, from)
-  counted_steps_lead(one, second, to, steps)
   first_step(other, second, to)
   if steps.count > 0 {
     steps_are_shared(one, other, sides, second, to, Steps { count: steps.count - 1 })
@@ -128,7 +119,6 @@ proof fn walk_is_shared(one: Train, other: Train, sides: [Int], from: Int, to: I
   require differ_at(one, other, sides), is_on(one, from), runs_to(one, from, to)
   claim is_shared(one, other, sides, from, to)
 
-  unfold leads(one, step(one, from), to)
   prove every steps: Steps {
     if leads_in(one, step(one, from), to, steps) { is_shared(one, other, sides, from, to) }
   } by {
@@ -156,7 +146,6 @@ proof fn stop_after_break_is_loose(
   } by {
     exit_is_at_stop(train, each)
     along(train, side, ~start_of(each), ~start_of(exit))
-    first_step(train, ~start_of(each), ~start_of(exit))
   }
 }
 
@@ -173,15 +162,12 @@ proof fn whole_leg_has_no_break(
   require is_stop(start), runs_to(train, start, to), not is_stop(to)
   claim not leads(train, side, to) and not leads(train, side, ~to)
 
-  stops_face_both_ways(start)
-  stops_face_both_ways(to)
   runs_back(train, start, to)
   first_step(train, ~to, ~start)
   if leads(train, side, ~to) { along(train, side, ~to, ~start) }
   if leads(train, side, to) {
     opposite = step(train, ~side)
     steps_back(train, ~side)
-    prove sides.has(opposite)
     runs_back(train, ~opposite, to)
     along(train, step(train, ~to), opposite, ~start)
   }
@@ -220,13 +206,10 @@ proof fn whole_leg_stays(
     }
   }
 
-  runs_back(before, start, ~far_start)
   walk_is_shared(before, after, sides, far_start, ~start)
-  runs_back(after, far_start, ~start)
   prove every to: Int {
     if runs_to(after, start, to) and not is_stop(to) { reached.holds(arc_under(to)) }
   } by {
-    runs_back(after, start, to)
     walk_is_shared(after, before, sides, ~to, ~start)
     runs_back(before, ~to, ~start)
     prove every side in sides { not leads(before, side, to) and not leads(before, side, ~to) } by {
@@ -252,21 +235,14 @@ proof fn kept_arc_is_traced(
   claim is_traced(after, arc_under(to))
 
   if to != start_of(exit) {
-    exit_is_at_stop(before, exit)
     exit_is_at_stop(before, far_exit)
-    runs_back(before, start_of(exit), to)
     along(before, step(before, start_of(exit)), to, ~start_of(far_exit))
     prove every side in sides { not leads(before, side, to) } by {
-      if leads(before, side, to) {
-        along(before, side, to, ~start_of(far_exit))
-        stop_after_break_is_loose(before, side, reached, loose, far_exit)
-      }
+      if leads(before, side, to) { along(before, side, to, ~start_of(far_exit)) }
     }
 
     walk_is_shared(before, after, sides, start_of(exit), to)
   }
-
-  leg_is_traced(after, exit, to)
 }
 
 // Each exit that isn't loose still has its leg, and each landmark is in the set or has a loose
@@ -293,7 +269,6 @@ proof fn removed_stop_is_loose(
     is_after_break(train, sides, to)
   claim any each in loose { arc_under(start_of(each)) == arc_under(to) }
 
-  stops_face_both_ways(to)
   stop_has_exit(train, ~to)
   prove every side in sides {
     if leads(train, side, to) { loose.has(exit_for(~to)) }
@@ -332,7 +307,6 @@ proof fn other_legs_stay(
   } by {
     start = start_of(exit)
     exit_is_at_stop(before, exit)
-    prove is_walked(before, was.reached, exit, was.links[exit])
     if is_after_break(before, sides, start) {
       removed_stop_is_loose(before, sides, was.reached, reached, loose, start)
     }
@@ -345,8 +319,6 @@ proof fn other_legs_stay(
   prove every arc: Int {
     if reached.holds(arc) { is_traced(after, arc) }
   } by {
-    unfold is_traced(before, arc)
-    unfold reached.holds(arc)
     prove every exit in 0..exit_count_of(before) {
       if arc == arc_under(start_of(exit))
           or runs_to(before, start_of(exit), arc)
@@ -399,13 +371,7 @@ proof fn all_legs_are_back(
 
   claim now.are_of(train)
 
-  prove every exit in loose { now.reached.holds(arc_under(start_of(exit))) } by {
-    prove is_walked(train, now.reached, exit, now.links[exit])
-  }
-
-  prove every exit in 0..now.links.size { now.reached.holds(arc_under(start_of(exit))) } by {
-    prove earlier_links[exit] >= 0
-  }
+  prove every exit in loose { now.reached.holds(arc_under(start_of(exit))) }
 
   prove every exit, far_exit in now.links { is_walked(train, now.reached, exit, far_exit) } by {
     exit_is_at_stop(train, exit)

@@ -33,27 +33,12 @@ proof fn exit_is_at_stop(train: Train, exit: Int) {
   claim is_on(train, start_of(exit)) and is_stop(start_of(exit)) and is_stop(~start_of(exit))
   claim exit_for(start_of(exit)) == exit
 
-  unfold start_of(exit)
-  unfold exit_count_of(train)
   prove arc_under(start_of(exit)) == landmark_in(u32(exit / 2))
-  unfold is_stop(start_of(exit))
-  unfold is_stop(~start_of(exit))
 }
 
 proof fn stop_has_exit(train: Train, heading: Int) {
   require is_on(train, heading), is_stop(heading)
   claim is_exit(train, exit_for(heading)) and start_of(exit_for(heading)) == heading
-
-  unfold is_stop(heading)
-  unfold exit_count_of(train)
-  unfold start_of(exit_for(heading))
-}
-
-proof fn stops_face_both_ways(heading: Int) {
-  claim is_stop(~heading) == is_stop(heading)
-
-  unfold is_stop(heading)
-  unfold is_stop(~heading)
 }
 
 spec data Steps { count: Int }
@@ -78,8 +63,6 @@ spec fn runs_to(train: Train, from: Int, to: Int) -> Bool { leads(train, step(tr
 proof fn counted_steps_lead(train: Train, from: Int, to: Int, steps: Steps) {
   require leads_in(train, from, to, steps)
   claim leads(train, from, to)
-
-  unfold leads(train, from, to)
 }
 
 proof fn first_step(train: Train, from: Int, to: Int) {
@@ -118,7 +101,6 @@ proof fn along(train: Train, from: Int, to: Int, other: Int) {
   claim if leads(train, to, other) { leads(train, from, other) }
   claim if leads(train, from, other) and is_stop(other) { leads(train, to, other) }
 
-  unfold leads(train, from, to)
   prove every steps: Steps {
     if leads_in(train, from, to, steps) {
       is_on(train, to) == is_on(train, from)
@@ -146,11 +128,8 @@ proof fn steps_run_back(train: Train, from: Int, to: Int, steps: Steps) {
 
   second = step(train, from)
   steps_back(train, from)
-  if steps.count <= 0 {
-    first_step(train, ~from, ~from)
-  } else {
+  if steps.count > 0 {
     steps_run_back(train, second, to, Steps { count: steps.count - 1 })
-    stops_face_both_ways(second)
     last_step(train, step(train, ~to), ~second)
   }
 }
@@ -161,7 +140,6 @@ proof fn runs_back(train: Train, from: Int, to: Int) {
 
   steps_back(train, from)
   along(train, step(train, from), to, to)
-  unfold leads(train, step(train, from), to)
   prove every steps: Steps {
     if leads_in(train, step(train, from), to, steps) { runs_to(train, ~to, ~from) }
   } by {
@@ -175,7 +153,6 @@ proof fn steps_stay_in_loop(train: Train, start: Int, from: Int, to: Int, steps:
   decreases steps.count
   claim not is_stop(to)
 
-  first_step(train, from, start)
   if steps.count > 0 {
     steps_stay_in_loop(train, start, step(train, from), to, Steps { count: steps.count - 1 })
   }
@@ -188,11 +165,9 @@ proof fn loop_has_no_stop(train: Train, start: Int) {
     if leads(train, start, to) { not is_stop(to) }
   }
 
-  first_step(train, start, start)
   prove every to: Int {
     if leads(train, start, to) { not is_stop(to) }
   } by {
-    unfold leads(train, start, to)
     prove every steps: Steps {
       if leads_in(train, start, to, steps) { not is_stop(to) }
     } by {
@@ -245,9 +220,7 @@ proof fn leg_is_traced(train: Train, exit: Int, to: Int) {
   require is_exit(train, exit), to == start_of(exit) or runs_to(train, start_of(exit), to)
   claim is_traced(train, arc_under(to)) and is_on(train, to)
 
-  exit_is_at_stop(train, exit)
   if to != start_of(exit) { runs_back(train, start_of(exit), to) }
-  unfold is_traced(train, arc_under(to))
 }
 
 proof fn walked_both_ways(train: Train, reached: Bits, exit: Int, far_exit: Int) {
@@ -256,12 +229,10 @@ proof fn walked_both_ways(train: Train, reached: Bits, exit: Int, far_exit: Int)
 
   (start, far_start) = (start_of(exit), start_of(far_exit))
   exit_is_at_stop(train, exit)
-  exit_is_at_stop(train, far_exit)
   runs_back(train, start, ~far_start)
   prove every to: Int {
     if runs_to(train, far_start, to) { reached.holds(arc_under(to)) }
   } by {
-    runs_back(train, far_start, to)
     along(train, step(train, far_start), to, ~start)
     first_step(train, to, ~start)
     if to != ~start { runs_back(train, to, ~start) }
@@ -275,7 +246,6 @@ proof fn leg_has_one_end(train: Train, exit: Int, one: Int, other: Int) {
   exit_is_at_stop(train, one)
   exit_is_at_stop(train, other)
   along(train, step(train, start_of(exit)), ~start_of(one), ~start_of(other))
-  first_step(train, ~start_of(one), ~start_of(other))
 }
 
 // Landmarks that are right for a train are the same, however they were found.
@@ -285,12 +255,6 @@ pub proof fn train_decides_landmarks(train: Train, one: Landmarks, other: Landma
 
   prove every exit, far_exit in one.links { other.links[exit] == far_exit } by {
     leg_has_one_end(train, exit, far_exit, other.links[exit])
-  }
-
-  prove every arc in 0..64 * one.reached.words.size {
-    one.reached.holds(arc) == other.reached.holds(arc)
-  } by {
-    unfold is_traced(train, arc)
   }
 
   bits.members_decide_bits(one.reached, other.reached)

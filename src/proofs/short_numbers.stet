@@ -29,37 +29,6 @@ spec fn is_well_formed(text: [u8], limit: Int) -> Bool {
   every at in 0..limit { is_fine_at(text, at) }
 }
 
-proof fn faultless(
-  digits: u64,
-  signs: u64,
-  blanks: u64,
-  after_digit: u64,
-  after_sign: u64,
-  text: [u8],
-  at: Int,
-) {
-  require ~(digits | signs | blanks) | (after_sign & ~digits) | (after_digit & signs) == 0
-  require every k in 0..64 {
-    has_bit(digits, k) == is_digit_at(text, at + k)
-      and has_bit(signs, k) == is_sign_at(text, at + k)
-      and has_bit(blanks, k) == separators.has(byte_at(text, at + k))
-      and has_bit(after_digit, k) == is_digit_at(text, at + k - 1)
-      and has_bit(after_sign, k) == is_sign_at(text, at + k - 1)
-  }
-
-  claim every i in at..at + 64 { is_fine_at(text, i) }
-
-  prove every k in 0..64 {
-    (has_bit(digits, k) or has_bit(signs, k) or has_bit(blanks, k))
-      and (has_bit(digits, k) or not has_bit(after_sign, k))
-      and not (has_bit(after_digit, k) and has_bit(signs, k))
-  } by bits
-
-  prove every i in at..at + 64 { is_fine_at(text, i) } by {
-    prove has_bit(digits, i - at) == is_digit_at(text, i)
-  }
-}
-
 // An end is the position just after a word.
 spec fn is_end(text: [u8], at: Int) -> Bool {
   is_digit_at(text, at - 1) and not is_digit_at(text, at)
@@ -85,13 +54,6 @@ proof fn no_end_between(text: [u8], from: Int, to: Int) {
   claim ends_before(text, to) == ends_before(text, from)
 
   if from < to { no_end_between(text, from, to - 1) }
-}
-
-proof fn no_end_beyond(text: [u8], limit: Int) {
-  require limit > text.size
-  claim ends_before(text, limit) == ends_before(text, text.size + 1)
-
-  no_end_between(text, text.size + 1, limit)
 }
 
 // A word's bytes count from its lowest.
@@ -201,10 +163,6 @@ spec fn is_load(word: u64, padded: [u8], at: Int) -> Bool {
 proof fn loads_its_bytes(padded: [u8], at: Int) {
   require 0 <= at <= padded.size - 8
   claim is_load(padded.load_be64(at), padded, at)
-
-  word = padded.load_be64(at)
-  prove every k in 0..8 { byte_of(word, k) == padded[at + 7 - k] } by { cases k }
-  unfold is_load(word, padded, at)
 }
 
 proof fn ends_are_bits(text: [u8], at: Int, ends: u64, limit: Int) {
@@ -232,7 +190,6 @@ proof fn block_adds_its_tails(
   claim has_tails(words, text, at + 64)
   claim ends_before(text, at + 64) == count + ends.count_ones()
 
-  all_bits(ends)
   ends_are_bits(text, at, ends, 64)
   ends_only_grow(text, at)
   prove every end in at..at + 64 {
@@ -243,7 +200,6 @@ proof fn block_adds_its_tails(
     ends_are_bits(text, at, ends, end - at)
     prove has_bit(ends, end - at)
     unfold is_tail(words[ends_before(text, end)], text, end)
-    unfold is_load(words[ends_before(text, end)], padded, end)
   }
 }
 
@@ -278,11 +234,6 @@ spec fn four_digits(digits: u64, first: Int) -> Int {
 proof fn halves_add_up(digits: u64) {
   claim four_digits(u32.wrap(digits), 0) == four_digits(digits, 0)
   claim four_digits(digits >> 32, 0) == four_digits(digits, 4)
-
-  prove every k in 0..4 {
-    nibble_of(u32.wrap(digits), k) == nibble_of(digits, k)
-      and nibble_of(digits >> 32, k) == nibble_of(digits, k + 4)
-  } by bits
 }
 
 spec fn are_digits_of(digits: u64, is_negative: Bool, word: u64) -> Bool {
@@ -298,14 +249,6 @@ proof fn digits_give_value(word: u64, digits: u64, is_negative: Bool, value: Int
   require are_digits_of(digits, is_negative, word)
   require value == four_digits(digits, 0) + 10_000 * four_digits(digits, 4)
   claim is_value_of(if is_negative { -value } else { value }, word)
-
-  prove every count in 1..8 {
-    if has_digits(word, count) and can_precede(byte_of(word, count)) {
-      value == last_digits(word, count)
-    }
-  }
-
-  unfold is_value_of(if is_negative { -value } else { value }, word)
 }
 
 spec fn last_digits(word: u64, count: Int) -> Int {
@@ -353,15 +296,6 @@ proof fn digits_add_up(word: u64, digits: [u8]) {
   require every k in 0..digits.size { byte_of(word, k) == digits[digits.size - 1 - k] }
   require every digit in digits { '0' <= digit <= '9' }
   claim value_of_digits(digits, 10) == last_digits(word, digits.size)
-
-  prove every k in 0..digits.size {
-    digit_in(word, digits.size, k) == digit_of(digits[digits.size - 1 - k])
-  }
-
-  prove value_of_digits(digits, 10) == last_digits(word, digits.size) by {
-    cases digits.size
-    unfold value_of_digits(digits, 10) 8
-  }
 }
 
 proof fn value_is_written(text: [u8], end: Int, word: u64, value: i32) {
@@ -369,20 +303,10 @@ proof fn value_is_written(text: [u8], end: Int, word: u64, value: i32) {
   require is_tail(word, text, end), is_value_of(value, word), value != 0
   claim number_in(text[word_start(text, end)..end]) == value
 
-  unfold is_tail(word, text, end)
-  unfold is_value_of(value, word)
   first = first_digit(text, end)
   count = end - first
   prove has_digits(word, count)
-  prove 1 <= count < 8
-  prove first == 0 or is_fine_at(text, first - 1)
-  prove byte_of(word, count) == byte_at(text, first - 1)
-  prove can_precede(byte_of(word, count))
   digits_add_up(word, text[first..end])
-  written = text[word_start(text, end)..end]
-  prove written[first - word_start(text, end)..] == text[first..end]
-  prove every digit in text[first..end] { digit_of(digit) < 10 }
-  prove parsed_int(written) == Int(value)
 }
 
 proof fn values_are_written(text: [u8], tails: [u64], values: [i32], at: Int) {
@@ -394,16 +318,13 @@ proof fn values_are_written(text: [u8], tails: [u64], values: [i32], at: Int) {
   claim ends_before(text, at + 1) <= values.size
   claim numbers_in(text[..at]) == values[..ends_before(text, at + 1)]
 
-  if at == 0 {
-    words.no_words(text[..0])
-  } else if separators.has(text[at - 1]) {
+  if at == 0 { return }
+  if separators.has(text[at - 1]) {
     values_are_written(text, tails, values, at - 1)
     words.past_separators(text, at - 1, at)
   } else {
     prove is_fine_at(text, at - 1) and is_fine_at(text, at)
-    prove is_end(text, at)
     start = word_start(text, at)
-    prove start == 0 or (is_fine_at(text, start - 1) and is_fine_at(text, start))
     values_are_written(text, tails, values, start)
     words.past_word(text, start, at)
     no_end_between(text, start + 1, at)

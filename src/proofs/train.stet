@@ -66,7 +66,6 @@ pub proof fn row_decides_train(one: Train, other: Train) {
   require one.row() == other.row()
   claim identical(one, other)
 
-  prove one.carriages == other.carriages
   prove every at, place in one.places { other.places[at] == place } by {
     none_is_missing(one, at + 1)
   }

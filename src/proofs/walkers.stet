@@ -36,9 +36,6 @@ proof fn sets_out(train: Train, exit: Int) {
   require is_exit(train, exit)
   claim start_of(exit) == heading_of(exit) and is_on(train, start_of(exit))
   claim is_traced(train, arc_under(start_of(exit)))
-
-  unfold start_of(exit)
-  leg_is_traced(train, exit, start_of(exit))
 }
 
 proof fn one_step_on(train: Train, start: Int, heading: Int) {
@@ -64,27 +61,18 @@ proof fn one_step_on(train: Train, start: Int, heading: Int) {
     }
   }
 
-  unfold is_stop(heading)
   prove every to: Int {
     if leads(train, heading, to) {
       to == heading or (not is_stop(heading) and leads(train, next, to))
     }
-  } by {
-    first_step(train, heading, to)
   }
 
-  stops_face_both_ways(heading)
   if is_stop(heading) {
     stop_has_exit(train, ~heading)
   } else {
     steps_back(train, heading)
     last_step(train, start, heading)
-    if next == start {
-      first_step(train, start, start)
-      first_step(train, start, heading)
-      if heading != start { last_step(train, step(train, start), heading) }
-      loop_has_no_stop(train, start)
-    }
+    if next == start { loop_has_no_stop(train, start) }
   }
 }
 
@@ -108,8 +96,6 @@ proof fn rest_of_leg(train: Train, reached: Bits, exit: Int, heading: Int) {
       first_step(train, heading, to)
       along(train, step(train, start_of(exit)), heading, to)
     }
-
-    leg_is_traced(train, exit, to)
   }
 }
 
