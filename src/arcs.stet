@@ -24,6 +24,7 @@ pub inline fn arc_of(heading: Heading) -> Int {
   heading ^ (heading >> 63)
 }
 
+// These three are for claims. `step` is what `next` returns.
 pub spec fn arc_under(heading: Int) -> Int { max(heading, ~heading) }
 
 pub spec fn is_on(train: Train, heading: Int) -> Bool { arc_under(heading) <= train.carriages.size }

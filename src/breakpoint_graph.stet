@@ -13,6 +13,7 @@ pub type Graph {
   landmarks: Landmarks,
 }
 
+// The landmarks are right for the train, and the rest was worked out from them.
 pub spec fn Graph.is_of(self, train: Train) -> Bool {
   opaque
 

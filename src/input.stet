@@ -14,7 +14,8 @@ pub fn read_train() -> Train {
   Train(read_carriages().0)
 }
 
-// However the input is cut into chunks, the carriages are the numbers in all of it.
+// However the input is cut into chunks, the carriages are the numbers in all of it. This also
+// returns the Input as it ends up, so that the claim can name that text.
 fn read_carriages() -> (List<Carriage>, Input) {
   claim never uses Stdin except [Input.next]
   claim if succeeds {

@@ -187,7 +187,7 @@ fn remove_broken_legs(train: Train, spin: Spin, edit reached: Bits) -> List<Int>
   loose_exits
 }
 
-// Returns the exit at the leg's far end.
+// Goes on with the leg from the exit `origin`, and returns the exit at its far end.
 fn finish_leg(train: Train, origin: ProofOnly<Int>, heading: Heading, edit reached: Bits) -> Int {
   proved require is_walking(train, reached, origin, heading) and has_only_traced(train, reached)
   claim is_walked(train, reached, origin, result)

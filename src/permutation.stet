@@ -5,6 +5,7 @@ import cpu/simd
 import cpu/simd512
 import ./parts { PartCount }
 
+// What the row maps this key to.
 pub spec fn value_at(row: [i32], key: Int) -> Int {
   if 1 <= key <= row.size { return row[key - 1] }
   if 1 <= -key <= row.size { -row[-key - 1] } else { key }

@@ -251,7 +251,7 @@ proof fn digits_give_value(word: u64, digits: u64, is_negative: Bool, value: Int
   claim is_value_of(if is_negative { -value } else { value }, word)
 }
 
-spec fn last_digits(word: u64, count: Int) -> Int {
+spec fn value_of_last(word: u64, count: Int) -> Int {
   digit_in(word, count, 0)
     + 10 * digit_in(word, count, 1)
     + 100 * digit_in(word, count, 2)
@@ -268,9 +268,9 @@ spec fn is_value_of(value: Int, word: u64) -> Bool {
     if has_digits(word, count) and can_precede(byte_of(word, count)) {
       value
         == if byte_of(word, count) == '-' {
-          -last_digits(word, count)
+          -value_of_last(word, count)
         } else {
-          last_digits(word, count)
+          value_of_last(word, count)
         }
     }
   }
@@ -295,7 +295,7 @@ proof fn digits_add_up(word: u64, digits: [u8]) {
   require 1 <= digits.size <= 7
   require every k in 0..digits.size { byte_of(word, k) == digits[digits.size - 1 - k] }
   require every digit in digits { '0' <= digit <= '9' }
-  claim value_of_digits(digits, 10) == last_digits(word, digits.size)
+  claim value_of_digits(digits, 10) == value_of_last(word, digits.size)
 }
 
 proof fn value_is_written(text: [u8], end: Int, word: u64, value: i32) {
