@@ -55,24 +55,50 @@ cores. Solving takes quadratic time: half a second for 32,766 carriages, and bey
 that's some 15 times slower takes over.
 
 ## What's proved
-- A spin reverses the order and the facing of its stretch, and touches nothing else.
-- The referee calls an attempt solved exactly when replaying it leaves the train sorted.
-- A dealt puzzle has the size that was asked for, and isn't sorted already.
+These hold for every call that returns. It isn't proved that the program never stops on a bug of its
+own, or that it always finishes. "The minimum" here is the number that the graph gives. That nobody
+can do better is only tested.
+
+- **Trains.** A list of 1 to a billion numbers is accepted as a train exactly when no carriage is
+  missing or repeated, and the carriage that a refusal names really is missing or repeated. However
+  a train was made or spun, it has every carriage once, and its index of their places is right.
+- **Spins.** A spin reverses the order and the facing of its stretch, and touches nothing else.
+- **Reading.** The carriages and spins read from a text are the ones that were written, in order. A
+  text is called misspelled exactly when one of its words isn't a carriage, or a spin on the train.
+  Which word the message quotes is only tested.
+- **Standard input.** However it's cut into chunks, a train that's read from it has the numbers in
+  all of it. That takes Stet's word that its cores join their pieces in order. Each piece is refused
+  only if it's misspelled, but that a whole valid input is accepted is only tested.
+- **Writing.** The text for a train, or for some spins, spells just those carriages or spins.
+- **The graph after a spin.** A graph that's updated for a spin is the same as a new one. That
+  doesn't say that either has the right cycles and hurdles, which is only tested.
+- **Hints.** There's no hint only if the train is sorted. A hint's spin is on the train, and lowers
+  the minimum by one, to the number that it gives. That rests on the check below, and on the proof
+  that the updated graph is as good as a new one.
+- **The referee.** It calls an attempt solved exactly when replaying it leaves the train sorted. The
+  line that it prints has the number of spins made, the minimum at the start, the minimum for the
+  train that's left, and how far over that comes to, each in its right place.
+- **The game.** A line of spins adds just those spins, `undo` drops just the last, a line with a
+  mistake changes nothing, and no other line changes the spins. The game is solved exactly when the
+  spins that are left sort the train, and its verdict counts only those. What it prints in reply is
+  only tested.
+- **Dealing.** A dealt puzzle has the size that was asked for, and isn't sorted already.
+
+The claims are beside the code, and the lemmas that they need are mostly in src/proofs/.
 
 ## What's checked on every call
-If one of these checks failed, the program would stop instead of answering.
-- Replaying a solution sorts the train, in exactly the minimum that the graph gives.
-- A hint lowers that minimum by one, going by the graph once it's updated for the spin.
+If one of these checks failed, the program would stop instead of answering. It's proved that no
+solution or hint gets past them, but not that they never fail.
+- Replaying a solution sorts the train, in exactly the minimum.
+- A hint lowers the minimum by one.
 
 ## What's only tested
-- **That the graph's minimum is the true one,** and that the solver always finds its spin. Both agree
-  with exhaustive search on every train of up to 7 carriages. Longer trains are compared with a slow
-  model of the textbook's definitions, and with a dozen handmade fortresses and near misses. For the
-  smallest fortress, a search that knows nothing of hurdles confirms that 15 spins can't do it.
-- That a list of 1 to a billion numbers is accepted as a train exactly when no carriage is missing or
-  repeated, and that a train's index of where each carriage is stays right.
-- That a graph that's updated for a spin is the same as a new one.
+- **That the graph's minimum is the true one,** and that the solver always finds its spin. Minimums,
+  solutions and hints all agree with exhaustive search on every train of up to 7 carriages. Longer
+  trains are compared with a slow model of the textbook's definitions, and with a dozen handmade
+  fortresses and near misses. For the smallest fortress, a search that knows nothing of hurdles
+  confirms that 15 spins can't do it.
 - That the fast code gives the very same numbers and spins as the plain versions that the tests keep,
   however many parts the work is split into.
-- Reading and writing the notation, the drawings, the messages and exit codes, the game at the
-  prompt, the levels and seeds, and the speed.
+- That each command passes the right train and spins to the code above, and prints its answer.
+- The drawings, the other messages, the exit codes, the levels and seeds, and the speed.
