@@ -75,9 +75,9 @@ can do better is only tested.
 - **Hints.** There's no hint only if the train is sorted. A hint's spin is on the train, and lowers
   the minimum by one, to the number that it gives. That rests on the check below, and on the proof
   that the updated graph is as good as a new one.
-- **The referee.** It calls an attempt solved exactly when replaying it leaves the train sorted. The
-  line that it prints has the number of spins made, the minimum at the start, the minimum for the
-  train that's left, and how far over that comes to, each in its right place.
+- **The referee.** It calls an attempt solved exactly when replaying it leaves the train sorted. Each
+  count in the line that it prints is what the words say it is: the spins made, the minimum at the
+  start, the minimum for the train that's left, or how far over the attempt is.
 - **The game.** A line of spins adds just those spins, `undo` drops just the last, a line with a
   mistake changes nothing, and no other line changes the spins. The game is solved exactly when the
   spins that are left sort the train, and its verdict counts only those. What it prints in reply is
