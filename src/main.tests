@@ -125,6 +125,17 @@ test "an attempt that can't be replayed is refused" with scenarios {
   })
 }
 
+test "an attempt that's given in two options is refused, and not judged by the last"
+    with scenarios {
+  command = each("check", "hint")
+  option = each("--spins", "--spins-file")
+  with_tool(() => {
+    write_file("1", "1\n")
+    expect run_command("{command} -1 {option} 1 {option} 1")
+      == refused("{option} was given twice (see --help)")
+  })
+}
+
 test "deal names a seed that deals the same puzzle again" with scenarios {
   with_tool(() => {
     first = run_command("deal -n 20 --level hard")
