@@ -136,7 +136,7 @@ fn report(exit_code: u8, message: Str) -> u8 {
 }
 
 fn main() -> u8 {
-  command = cli.read<Command>("turntable") catch e { return cli.report(e) }
+  command = cli.read<Command>("turntable", reject_repeats: true) catch e { return cli.report(e) }
   run(command) catch failure {
     match failure {
       Refusal(reason) => report(exit_refused, messages.refusal(reason))

@@ -148,6 +148,15 @@ test "deal names a seed that deals the same puzzle again" with scenarios {
   })
 }
 
+test "an option for dealing can't be given twice either" with scenarios {
+  command = each("deal", "play")
+  (option, value) = each(("--size", "5"), ("--level", "easy"), ("--seed", "1"))
+  with_tool(() => {
+    expect run_command("{command} {option} {value} {option} {value}")
+      == refused("{option} was given twice (see --help)")
+  })
+}
+
 test "check accepts what solve prints for what deal deals" with scenarios {
   level = each(Level.all)
   with_tool(() => {
