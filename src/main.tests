@@ -184,6 +184,8 @@ test "play ends with 0 on a win, and with 1 if the player leaves" with scenarios
     expect run_command("play 1 1") == refused("carriage 1 is repeated")
     expect run_command("play 2 1 --seed 1")
       == refused("give a train or the options to deal one, but not both")
+    expect run_command("play 2 1 -n 7")
+      == refused("give a train or the options to deal one, but not both")
   })
 }
 
