@@ -189,6 +189,18 @@ test "play ends with 0 on a win, and with 1 if the player leaves" with scenarios
   })
 }
 
+test "play refuses a train with any option for dealing, whatever its value" with scenarios {
+  options = List.filled_by(29, at => "-n {at + 2}")
+    + Level.all.map(level => "--level {level.name}")
+    + List.filled_by(3, at => "--seed {at - 1}")
+  with_tool(() => {
+    for option in options {
+      expect run_command("play 2 1 {option}")
+        == refused("give a train or the options to deal one, but not both")
+    }
+  })
+}
+
 test "every command refuses a train that's incomplete or misspelled" with scenarios {
   command = each("show", "minimum", "check", "hint", "solve")
   with_tool(() => {
