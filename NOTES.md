@@ -20,7 +20,7 @@ None. SPEC.md leaves the notation, the drawing and the scrambling to the builder
 - A carriage's number may have a plus, or zeros in front.
 - A refusal goes by the train's first fault. If that's a number beyond the train's length, it names the lowest missing carriage.
 - A misspelled carriage is refused without waiting for the end of the input.
-- An option that's given twice is refused.
+- An option that takes a value is refused if it's given twice. So is a train for `play` beside any option for dealing.
 - A dealt puzzle has at least 2 carriages. The default is 7, at the medium level.
 - Without `--seed`, dealing names its seed on standard error.
 - An attempt that sorts the train is accepted even if it's longer than the minimum. Only where it ends counts.

@@ -27,10 +27,11 @@ type Command =
   | hint(carriages: List<Text>, Attempt)  // suggest the next spin, after any of yours
   | solve(carriages: List<Text>)  // print a shortest solution
 
+// Each is none unless it's given, so that `play` can tell whether any was.
 data DealOptions {
-  size: PuzzleSize = 7,    // how many carriages
-  level: Level = :medium,  // how it's scrambled
-  seed: Int? = none,       // deal the same puzzle again
+  size: PuzzleSize? = none,  // how many carriages, 7 by default
+  level: Level? = none,      // how it's scrambled, medium by default
+  seed: Int? = none,         // deal the same puzzle again
 }
 
 data MinimumOptions {
@@ -50,6 +51,8 @@ const exit_unsolved: u8 = 1
 const exit_refused: u8 = 2
 const exit_output_lost: u8 = 3
 
+const default_size = 7
+const default_level: Level = :medium
 const fresh_seeds = 1_000_000_000
 
 type OutputLost { cause: io.Error }
@@ -76,7 +79,7 @@ fn read_spins(attempt: Attempt, train: Train) -> List<Spin> {
 fn deal(options: DealOptions) -> Train {
   seed = options.seed else Random.below(fresh_seeds)
   if options.seed is none { Log.line("Dealt with --seed {seed}") }
-  dealer.deal(options.size, options.level, seed)
+  dealer.deal(options.size else default_size, options.level else default_level, seed)
 }
 
 // Returns true if the player sorted the train.

@@ -148,6 +148,14 @@ test "deal names a seed that deals the same puzzle again" with scenarios {
   })
 }
 
+test "a puzzle has 7 carriages at the medium level by default" with scenarios {
+  command = each("deal", "play")
+  with_tool(() => {
+    expect run_command("{command} --seed 1")
+      == run_command("{command} --seed 1 -n 7 --level medium")
+  })
+}
+
 test "an option for dealing can't be given twice either" with scenarios {
   command = each("deal", "play")
   (option, value) = each(("--size", "5"), ("--level", "easy"), ("--seed", "1"))
