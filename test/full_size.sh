@@ -1,8 +1,16 @@
 #!/bin/sh
 # Runs the built program on trains as long as SPEC.md speaks of, and gives each command 5 seconds.
+# That takes the optimized build, so run it by `stet test --thorough --scripts`.
 set -eu
 
-turntable() { timeout 5 "$PROGRAM" "$@"; }
+# Some callers capture both outputs, so a timeout is reported on a copy of standard error.
+exec 3>&2
+turntable() {
+  code=0
+  timeout 5 "$PROGRAM" "$@" || code=$?
+  if [ $code = 124 ]; then echo "'$*' took over 5 s. Without --thorough, that's expected." >&3; fi
+  return $code
+}
 
 expect_equal() {
   [ "$1" = "$2" ] || { echo "expected '$2', but got '$1'"; exit 1; }
