@@ -66,9 +66,9 @@ can do better is only tested.
 - **Reading.** The carriages and spins read from a text are the ones that were written, in order. A
   text is called misspelled exactly when one of its words isn't a carriage, or a spin on the train.
   Which word the message quotes is only tested.
-- **Standard input.** However it's cut into chunks, a train that's read from it has the numbers in
-  all of it. That takes Stet's word that its cores join their pieces in order. Each piece is refused
-  only if it's misspelled, but that a whole valid input is accepted is only tested.
+- **Standard input.** However the input arrives in chunks, the reader loses no number and cuts none
+  in two. That takes Stet's word that its cores join their pieces in order. That the reader is given
+  all of the input, and that a whole valid input is accepted, are only tested.
 - **Writing.** The text for a train, or for some spins, spells just those carriages or spins.
 - **The graph after a spin.** A graph that's updated for a spin is the same as a new one. That
   doesn't say that either has the right cycles and hurdles, which is only tested.

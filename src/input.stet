@@ -14,8 +14,8 @@ pub fn read_train() -> Train {
   Train(read_carriages().0)
 }
 
-// However the input is cut into chunks, the carriages are the numbers in all of it. This also
-// returns the Input as it ends up, so that the claim can name that text.
+// The carriages are the numbers in all that one Input read. This also returns that Input, so that
+// the claim can name its text. No claim rules out a second Input, which would take chunks from it.
 fn read_carriages() -> (List<Carriage>, Input) {
   claim never uses Stdin except [Input.next]
   claim if succeeds {
