@@ -136,6 +136,19 @@ test "an attempt that's given in two options is refused, and not judged by the l
   })
 }
 
+const needs_quotes =
+  `put the train before --spins, and several spins in quotes, as in 3 -1 2 --spins "1-2 3"`
+
+test "spins without quotes are refused, and not read as carriages" with scenarios {
+  with_tool(() => {
+    expect run_command("check -1 --spins 1 2") == refused(needs_quotes)
+    expect run_command("hint --spins 1 1", input: "3 -1 2\n") == refused(needs_quotes)
+    expect run_command("check 3 -1 2 --spins 1-2 3 2-3") == refused(needs_quotes)
+    expect run_command("check 3 -1 2 --spins=1-2 3 2-3") == refused(needs_quotes)
+    expect run_command("check --spins 1 -1") == refused(needs_quotes)
+  })
+}
+
 test "deal names a seed that deals the same puzzle again" with scenarios {
   with_tool(() => {
     first = run_command("deal -n 20 --level hard")
