@@ -1,10 +1,16 @@
 // These tests run the real main on a simulated machine.
-import server/scenarios { CommandResult, run_command, start_command, write_file }
+import server/scenarios { CommandResult, HostProcess, run_command, start_command, write_file }
 
 fn with_tool(scene: fn()) { scenarios.run(main, autostart: false, scene) }
 
 fn refused(message: Str) -> CommandResult {
   CommandResult { exit_code: 2, stderr: "turntable: {message}\n" }
+}
+
+// Waits for a command to end, without closing its input.
+fn result_of(process: HostProcess) -> CommandResult? {
+  exit_code = try process.wait_for_exit(1m)
+  CommandResult { exit_code, stdout: process.stdout(), stderr: process.stderr() }
 }
 
 test "show draws a train from its arguments or from standard input" with scenarios {
@@ -146,6 +152,62 @@ test "spins without quotes are refused, and not read as carriages" with scenario
     expect run_command("check 3 -1 2 --spins 1-2 3 2-3") == refused(needs_quotes)
     expect run_command("check 3 -1 2 --spins=1-2 3 2-3") == refused(needs_quotes)
     expect run_command("check --spins 1 -1") == refused(needs_quotes)
+  })
+}
+
+// Some of these are spins, some are carriages, and some are both or neither.
+const loose_words: List<Text> = ["1", "2", "3", "1-2", "-1", "x", "-"]
+
+type LooseWord = Int where 0 <= it < 7
+type LooseWords = List<LooseWord> where 1 <= it.size <= 4
+
+test "leaving off the quotes gets the same answer, or a refusal that doesn't wait for input" (
+  choices: LooseWords,
+  is_hint: Bool,
+) with scenarios {
+  command = if is_hint { "hint" } else { "check" }
+  spins = choices.map(choice => loose_words[choice]).join(" ")
+  with_tool(() => {
+    for train in ["", "-1", "-2 1", "1 1", "oops"] {
+      for option in ["--spins ", "--spins="] {
+        start = "{command} {train} {option}"
+        if choices.size == 1 {
+          expect run_command(start + spins, "-2 1") == run_command("{start}'{spins}'", "-2 1")
+        } else {
+          expect result_of(start_command(start + spins)) == refused(needs_quotes)
+        }
+      }
+    }
+  })
+}
+
+test "carriages may stand anywhere but between --spins and a lone --" with scenarios {
+  command = each("check", "hint")
+  option = each("--spins '1-2 3'", "--spins=1-2,3", "--spins-file attempt", "--spins-file=attempt")
+  train = ["3", "-1", "2"]
+  with_tool(() => {
+    write_file("attempt", "1-2 3")
+    answer = run_command("{command} 3 -1 2 --spins '1-2 3'")
+    for option_at in 0..=train.size {
+      for dashes_at in option_at..=train.size {
+        parts = [train[..option_at], train[option_at..dashes_at], train[dashes_at..]].map(
+          part => part.join(" ")
+        )
+        is_refused = option_at < dashes_at and not option.starts_with("--spins-file")
+        expect run_command("{command} {parts[0]} {option} {parts[1]} -- {parts[2]}")
+          == if is_refused { refused(needs_quotes) } else { answer }
+      }
+    }
+  })
+}
+
+test "every word after a lone -- is a carriage" with scenarios {
+  with_tool(() => {
+    picture = " ___   ___\n| 1 >-| 2 >\n_o_o___o_o_\n (1)   (2)\n"
+    expect run_command("check --spins '1 2' -- -1 -2")
+      == CommandResult { stdout: "Solved in 2 spins, the fewest possible!\n{picture}" }
+    expect run_command("check -1 {each("", "--spins 1")} -- --spins 1 2")
+      == refused("'--spins' isn't a carriage: write 3, or -3 if it faces backward")
   })
 }
 
