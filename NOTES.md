@@ -2,11 +2,10 @@
 
 ## Open questions
 SPEC.md is silent on these, so each is left as it was built.
-1. Should carriages after `--spins` be refused? Without quotes, only the first spin is an attempt, and the rest are read as carriages. That's usually refused, but `check -1 --spins 1 2` says "Solved" of the train `-1 2`, and `hint --spins 1 1` ignores a piped train. Refusing would also rule out `check --spins 1 -1`.
-2. Should a byte-order mark be skipped? A train or a spins file that begins with one, as some Windows editors write, is refused with what looks like "'3' isn't a carriage". The prompt skips it.
-3. Should a very long word be refused early, and quoted in part? A train of 100,000 that's separated by semicolons gets a message of 589 KB, and a word that never ends is read until memory runs out.
-4. Does `solve` have to be quick beyond 32,766 carriages? It takes under a second there, 10 s for one more, and 96 s for 100,000. SPEC.md asks for a few hundred.
-5. Should `deal` have a lower limit than a billion carriages? It takes about 18 bytes for each, twice what a hint does.
+1. Should a byte-order mark be skipped? A train or a spins file that begins with one, as some Windows editors write, is refused with what looks like "'3' isn't a carriage". The prompt skips it.
+2. Should a very long word be refused early, and quoted in part? A train of 100,000 that's separated by semicolons gets a message of 589 KB, and a word that never ends is read until memory runs out.
+3. Does `solve` have to be quick beyond 32,766 carriages? It takes under a second there, 10 s for one more, and 96 s for 100,000. SPEC.md asks for a few hundred.
+4. Should `deal` have a lower limit than a billion carriages? It takes about 18 bytes for each, twice what a hint does.
 
 ## Rules that must always hold
 1. A spin reverses the order and the facing of its stretch, and touches nothing else. No carriage is ever lost or doubled.
@@ -18,6 +17,7 @@ SPEC.md is silent on these, so each is left as it was built.
 7. A dealt puzzle is never solved already, and the same seed deals it again.
 8. The carriages and spins that are read are the ones that were written, and those that are printed read back.
 9. The counts in a verdict are those of the attempt that was made.
+10. Leaving the quotes off some spins never gets a verdict or a hint about another train.
 
 ## Other rules
 - An empty train is refused, since it usually means that a pipe's writer failed.
@@ -26,6 +26,7 @@ SPEC.md is silent on these, so each is left as it was built.
 - A refusal names the first word that's misspelled or doesn't fit 32 bits. If there's none, it goes by the train's first fault. If that's a number beyond the train's length, it names the lowest missing carriage.
 - A misspelled carriage is refused once its word has ended, without waiting for the end of the input.
 - An option that takes a value is refused if it's given twice. So is a train for `play` beside any option for dealing.
+- Any argument between `--spins SPINS` and a lone `--` is refused, even an empty one. A wrong option is named first, and `--help` still works there.
 - A dealt puzzle has at least 2 carriages. The default is 7, at the medium level.
 - Without `--seed`, dealing names its seed on standard error.
 - An attempt that sorts the train is accepted even if it's longer than the minimum. Only where it ends counts.

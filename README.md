@@ -19,6 +19,10 @@ A train is its carriages' numbers, from 1 up, with a minus on each that faces ba
 left). Give it as arguments or, except to `play`, on standard input. A spin is the first and last
 *place* of its stretch, as in `2-3`, or just one place. Separate either with spaces, commas or lines.
 
+Put the train before `--spins`, and several spins in quotes. Spins without quotes can't be told from
+carriages, so `check` and `hint` refuse a carriage that follows `--spins SPINS` or `--spins=SPINS`,
+unless a lone `--` comes before it. Carriages may follow `--spins-file PATH`.
+
 | To | Run |
 |-|-|
 | Play a new puzzle at a prompt, with hints and undo | `./turntable play --level easy` |

@@ -39,7 +39,9 @@ data MinimumOptions {
 }
 
 data Attempt {
-  spins: Text?,           // your spins, as in "2-4 1 3-4"
+  // your spins, in quotes if there are several, as in "2-4 1 3-4".
+  // Put the train before --spins, or after a lone --
+  spins: Text?,
   spins_file: cli.File?,  // a file that has your spins
 } where spins is none or spins_file is none, "give --spins or --spins-file, but not both"
 
@@ -63,6 +65,19 @@ fn print(text: Str) {
 
 fn read_train(carriages: [Text]) -> Train {
   if carriages.is_empty() { input.read_train() } else { notation.parse_train(carriages.join(" ")) }
+}
+
+// Spins without quotes would be read as carriages, so none may follow --spins before a lone `--`.
+// `cli` doesn't say where the carriages stood, so this looks at arguments that it has accepted. In
+// those, no other option stands beside --spins, and whatever follows its value is a carriage.
+fn has_carriage_after_spins(arguments: [system.Setting]) -> Bool {
+  end = arguments.find_where(word => word == "--") else arguments.size
+  for at, word in arguments[..end] {
+    if word == "--spins" { return at + 2 < end }
+    if word.starts_with("--spins=") { return at + 1 < end }
+  }
+
+  false
 }
 
 fn read_spins(attempt: Attempt, train: Train) -> List<Spin> {
@@ -140,6 +155,8 @@ fn report(exit_code: u8, message: Str) -> u8 {
 
 fn main() -> u8 {
   command = cli.read<Command>("turntable", reject_repeats: true) catch e { return cli.report(e) }
+  if has_carriage_after_spins(Env.args()) { return report(exit_refused, messages.unquoted_spins) }
+
   run(command) catch failure {
     match failure {
       Refusal(reason) => report(exit_refused, messages.refusal(reason))

@@ -211,6 +211,13 @@ test "every word after a lone -- is a carriage" with scenarios {
   })
 }
 
+test "the help says where the train goes, and that spins need quotes" with scenarios {
+  with_tool(() => {
+    help = run_command("{each("check", "hint")} --help").stdout
+    expect help.contains("in quotes") and help.contains("train before --spins, or after a lone --")
+  })
+}
+
 test "deal names a seed that deals the same puzzle again" with scenarios {
   with_tool(() => {
     first = run_command("deal -n 20 --level hard")

@@ -9,6 +9,9 @@ import ./train { Refusal, Spin, Train }
 // A longer train's drawings would bury the answer, so they're left out unless they're asked for.
 const max_illustrated = 22
 
+pub const unquoted_spins =
+  `put the train before --spins, and several spins in quotes, as in 3 -1 2 --spins "1-2 3"`
+
 pub fn refusal(reason: Refusal) -> Text {
   match reason {
     :empty => "the train has no carriages"
