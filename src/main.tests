@@ -316,3 +316,16 @@ test "a carriage's number can span chunks of the input" with scenarios {
     expect run_command("minimum", input) == CommandResult { stdout: "2\n" }
   })
 }
+
+const mark = "\u{feff}"
+
+test "a train or a spins file may begin with a byte-order mark" with scenarios {
+  with_tool(() => {
+    expect run_command("minimum", "{mark}3 -1 2\r\n") == CommandResult { stdout: "3\n" }
+
+    write_file("attempt.txt", "{mark}1-2\r\n3\r\n2-3\r\n")
+    picture = " ___   ___   ___\n| 1 >-| 2 >-| 3 >\n_o_o___o_o___o_o_\n (1)   (2)   (3)\n"
+    expect run_command("check --spins-file attempt.txt 3 -1 2")
+      == CommandResult { stdout: "Solved in 3 spins, the fewest possible!\n{picture}" }
+  })
+}
