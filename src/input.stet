@@ -4,7 +4,7 @@ import io
 import ./notation
 import ./parts
 import ./train { Carriage, Train }
-import ./words { numbers_in, separators }
+import ./words { numbers_in, separators, without_mark }
 
 pub fn read_train() -> Train {
   claim if succeeds {
@@ -14,12 +14,13 @@ pub fn read_train() -> Train {
   Train(read_carriages().0)
 }
 
-// The carriages are the numbers in all that one Input read. This also returns that Input, so that
-// the claim can name its text. No claim rules out a second Input, which would take chunks from it.
+// The carriages are the numbers in all that one Input read, apart from a leading byte-order mark.
+// This also returns that Input, so that the claim can name its text. No claim rules out a second
+// Input, which would take chunks from it.
 fn read_carriages() -> (List<Carriage>, Input) {
   claim never uses Stdin except [Input.next]
   claim if succeeds {
-    result.1.has_ended and result.0 == numbers_in(result.1.handed_out)
+    result.1.has_ended and result.0 == numbers_in(without_mark(result.1.handed_out))
   }
 
   var input = Input {}, carriages = List<Carriage>()

@@ -329,3 +329,72 @@ test "a train or a spins file may begin with a byte-order mark" with scenarios {
       == CommandResult { stdout: "Solved in 3 spins, the fewest possible!\n{picture}" }
   })
 }
+
+// Standard input arrives in these chunks, and the command has time to read each by itself.
+fn run_in_chunks(arguments: Str, chunks: [List<u8>]) -> CommandResult? {
+  process = start_command(arguments)
+  for chunk in chunks {
+    process.type_bytes(chunk)
+    if process.wait_for_exit(1s) is not none { return result_of(process) }
+  }
+
+  process.close_input()
+  result_of(process)
+}
+
+test "a leading mark changes no answer" (choices: List<LooseWord>, stray: List<u8>) with scenarios {
+  words = choices.map(choice => loose_words[choice]).join("\r\n")
+  with_tool(() => {
+    for text in [concat([words]), concat(["\n{words}\n"]), concat([words, " ", stray])] {
+      write_file("plain", text)
+      write_file("marked", concat([mark, text]))
+      expect run_command("solve", concat([mark, text])) == run_command("solve", text)
+      for command in ["check", "hint"] {
+        expect run_command("{command} 3 -1 2 --spins-file marked")
+          == run_command("{command} 3 -1 2 --spins-file plain")
+      }
+    }
+  })
+}
+
+test "a leading mark is skipped however its bytes arrive" with scenarios {
+  text = each("", "1", "\n-1", "-2 1\n", "x 1")
+  bytes = concat([mark, text])
+  with_tool(() => {
+    answer = run_command("show", text)
+    for first in 0..=bytes.size {
+      for second in first..=bytes.size {
+        chunks: List<List<u8>> = [bytes[..first], bytes[first..second], bytes[second..]]
+        expect run_in_chunks("show", chunks) == answer
+      }
+    }
+  })
+}
+
+test "any other mark is refused, even at the start of a chunk" with scenarios {
+  before = each(mark, " ", "{mark} ", "1\n", "{mark}1 2 ")
+  word = each(mark, "{mark}3", "3{mark}")
+  bytes = concat([before, word, each("", "\n")])
+  with_tool(() => {
+    for at in 0..bytes.size {
+      expect run_in_chunks("minimum", [bytes[..at], bytes[at..]])
+        == refused("'{word}' isn't a carriage: write 3, or -3 if it faces backward")
+    }
+
+    write_file("attempt", bytes)
+    expect run_command("check 3 -1 2 --spins-file attempt")
+      == refused("'{word}' isn't a spin: write its first and last place, as in 2-4")
+  })
+}
+
+test "a mark in an argument or on a later line is refused, and so is part of one" with scenarios {
+  with_tool(() => {
+    not_a_carriage = refused("'{mark}-1' isn't a carriage: write 3, or -3 if it faces backward")
+    expect run_command("minimum {mark}-1") == not_a_carriage
+    expect run_command("minimum", "3\n{mark}-1 2\n") == not_a_carriage
+    expect run_command("check -1 --spins {mark}1")
+      == refused("'{mark}1' isn't a spin: write its first and last place, as in 2-4")
+    expect run_command("minimum", concat([mark.bytes[..each(1, 2)], "1"]))
+      == refused("'\u{fffd}1' isn't a carriage: write 3, or -3 if it faces backward")
+  })
+}

@@ -3,6 +3,11 @@ part proofs/words
 
 pub const separators = ascii_set(" ,\t\r\n")
 
+// Some editors begin a UTF-8 file with this.
+pub const byte_order_mark = "\u{feff}"
+
+pub spec fn without_mark(text: [u8]) -> [u8] { text.strip_prefix(byte_order_mark) else text }
+
 pub spec fn words_in(text: [u8]) -> List<List<u8>> {
   opaque
 
