@@ -2,10 +2,9 @@
 
 ## Open questions
 SPEC.md is silent on these, so each is left as it was built.
-1. Should a byte-order mark be skipped? A train or a spins file that begins with one, as some Windows editors write, is refused with what looks like "'3' isn't a carriage". The prompt skips it.
-2. Should a very long word be refused early, and quoted in part? A train of 100,000 that's separated by semicolons gets a message of 589 KB, and a word that never ends is read until memory runs out.
-3. Does `solve` have to be quick beyond 32,766 carriages? It takes under a second there, 10 s for one more, and 96 s for 100,000. SPEC.md asks for a few hundred.
-4. Should `deal` have a lower limit than a billion carriages? It takes about 18 bytes for each, twice what a hint does.
+1. Should a very long word be refused early, and quoted in part? A train of 100,000 that's separated by semicolons gets a message of 589 KB, and a word that never ends is read until memory runs out.
+2. Does `solve` have to be quick beyond 32,766 carriages? It takes under a second there, 10 s for one more, and 96 s for 100,000. SPEC.md asks for a few hundred.
+3. Should `deal` have a lower limit than a billion carriages? It takes about 18 bytes for each, twice what a hint does.
 
 ## Rules that must always hold
 1. A spin reverses the order and the facing of its stretch, and touches nothing else. No carriage is ever lost or doubled.
@@ -18,6 +17,7 @@ SPEC.md is silent on these, so each is left as it was built.
 8. The carriages and spins that are read are the ones that were written, and those that are printed read back.
 9. The counts in a verdict are those of the attempt that was made.
 10. Leaving the quotes off some spins never gets a verdict or a hint about another train.
+11. A train or a spins file that's saved with a byte-order mark gets the same answer as it does without one.
 
 ## Other rules
 - An empty train is refused, since it usually means that a pipe's writer failed.
@@ -31,5 +31,6 @@ SPEC.md is silent on these, so each is left as it was built.
 - Without `--seed`, dealing names its seed on standard error.
 - An attempt that sorts the train is accepted even if it's longer than the minimum. Only where it ends counts.
 - An attempt, or a line at the prompt, is refused whole if any of its spins is malformed, backward (`4-2`) or off the train.
+- The prompt skips a byte-order mark at the start of each line.
 - In a game, an undone spin doesn't count, and a hint costs nothing. The end of input quits.
 - `check`, `hint` and `solve` draw only trains of up to 22 carriages. `show` and `play` draw any, in rows of up to 80 columns.

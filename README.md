@@ -23,6 +23,9 @@ Put the train before `--spins`, and several spins in quotes. Spins without quote
 carriages, so `check` and `hint` refuse a carriage that follows `--spins SPINS` or `--spins=SPINS`,
 unless a lone `--` comes before it. Carriages may follow `--spins-file PATH`.
 
+One UTF-8 byte-order mark is skipped at the very start of a train on standard input, or of a spins
+file. A second mark there, or one anywhere else in them or in an argument, is refused.
+
 | To | Run |
 |-|-|
 | Play a new puzzle at a prompt, with hints and undo | `./turntable play --level easy` |
@@ -71,8 +74,9 @@ can do better is only tested.
   text is called misspelled exactly when one of its words isn't a carriage, or a spin on the train.
   Which word the message quotes is only tested.
 - **Standard input.** However the input arrives in chunks, the reader loses no number and cuts none
-  in two. That takes Stet's word that its cores join their pieces in order. That the reader is given
-  all of the input, and that a whole valid input is accepted, are only tested.
+  in two, and it skips one leading byte-order mark. That takes Stet's word that its cores join their
+  pieces in order. That the reader is given all of the input, and that a whole valid input is
+  accepted, are only tested. So is skipping the mark in a spins file.
 - **Writing.** The text for a train, or for some spins, spells just those carriages or spins.
 - **The graph after a spin.** A graph that's updated for a spin is the same as a new one. That
   doesn't say that either has the right cycles and hurdles, which is only tested.

@@ -4,7 +4,7 @@ import io
 import ./notation
 import ./parts
 import ./train { Carriage, Train }
-import ./words { numbers_in, separators, without_mark }
+import ./words { byte_order_mark, numbers_in, separators, without_mark }
 
 pub fn read_train() -> Train {
   claim if succeeds {
@@ -47,9 +47,11 @@ fn read_carriages() -> (List<Carriage>, Input) {
 // text that came before it.
 type Input {
   unfinished: List<u8> = [],
+  has_begun: Bool = false,
   has_ended: Bool = false,
   handed_out: ProofOnly<List<u8>> = proof_only([]),
 }
+  claim @has_ended or @has_begun == (@handed_out.size > 0)
   claim if @has_ended {
     @unfinished.is_empty()
   } else {
@@ -57,11 +59,21 @@ type Input {
   }
 
 // Whole words: one that may have begun in an earlier chunk, and then those in part of this one.
-type Piece { first_word: List<u8>, chunk: List<u8> = [], start: Size = 0, end: Size = 0 }
+type Piece {
+  is_first: Bool,
+  first_word: List<u8>,
+  chunk: List<u8> = [],
+  start: Size = 0,
+  end: Size = 0,
+}
   claim @start <= @end <= @chunk.size
   claim @start == @end or separators.has(@chunk[@start])
 
 spec fn Piece.text(self) -> [u8] { @first_word + @chunk[@start..@end] }
+
+spec fn Piece.numbers(self) -> [i32] {
+  numbers_in(if @is_first { without_mark(@text()) } else { @text() })
+}
 
 // All that a function has read from standard input so far.
 spec fn text_read() -> [u8] {
@@ -79,7 +91,8 @@ fn Input.next(edit self) -> Piece? {
   }
 
   claim if succeeds and result is some(piece) {
-    numbers_in(@handed_out) == numbers_in(old @handed_out) + numbers_in(piece.text())
+    numbers_in(without_mark(@handed_out))
+      == numbers_in(without_mark(old @handed_out)) + piece.numbers()
   }
 
   claim if succeeds and result is none { @has_ended and @handed_out == old @handed_out }
@@ -93,25 +106,31 @@ fn Input.next(edit self) -> Piece? {
     @unfinished.extend(chunk[..start])
     if chunk.find_last_where(byte => separators.has(byte)) is some(last) {
       first_word = replace(edit @unfinished, copy chunk[last + 1..])
-      piece = Piece { first_word, chunk, start, end: last + 1 }
+      piece = Piece { is_first: not @has_begun, first_word, chunk, start, end: last + 1 }
+      @has_begun = true
       @handed_out = proof_only(@handed_out + piece.text())
-      proof words.split_at_break(@handed_out, (old @handed_out).size)
+      proof words.split_without_mark(@handed_out, (old @handed_out).size)
       return piece
     }
   }
 
   @has_ended = true
-  piece = Piece { first_word: @unfinished.take() }
+  piece = Piece { is_first: not @has_begun, first_word: @unfinished.take() }
   @handed_out = proof_only(@handed_out + piece.text())
-  proof words.split_at_break(@handed_out, (old @handed_out).size)
+  proof words.split_without_mark(@handed_out, (old @handed_out).size)
   piece
 }
 
 fn Piece.parse(self, edit carriages: List<Carriage>) {
-  claim succeeds == not numbers_in(@text()).has(0)
-  claim if succeeds { carriages == old carriages + numbers_in(@text()) }
+  claim succeeds == not @numbers().has(0)
+  claim if succeeds { carriages == old carriages + @numbers() }
 
   proof words.split_at_break(@text(), @first_word.size)
-  notation.parse_carriages(@first_word, edit carriages)
+  proof words.split_without_mark(@text(), @first_word.size)
+
+  // A mark has no separator in it, so it's all in the first word, however its bytes arrived.
+  has_mark = @is_first and @first_word.starts_with(byte_order_mark)
+  skipped = if has_mark { byte_order_mark.size } else { 0 }
+  notation.parse_carriages(@first_word[skipped..], edit carriages)
   notation.parse_carriages(@chunk[@start..@end], edit carriages)
 }

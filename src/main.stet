@@ -12,6 +12,7 @@ import ./notation { Mistake }
 import ./referee
 import ./solver
 import ./train { Refusal, Spin, Train }
+import ./words { byte_order_mark }
 
 // Put a train in order by spinning stretches of it on a turntable.
 //
@@ -82,7 +83,7 @@ fn has_carriage_after_spins(arguments: [system.Setting]) -> Bool {
 
 fn read_spins(attempt: Attempt, train: Train) -> List<Spin> {
   text = if attempt.spins_file is some(file) {
-    io.read_text(file.path())
+    io.read_text(file.path()).trim_prefix(byte_order_mark)
   } else {
     attempt.spins else ""
   }

@@ -346,12 +346,12 @@ test "a leading mark changes no answer" (choices: List<LooseWord>, stray: List<u
   words = choices.map(choice => loose_words[choice]).join("\r\n")
   with_tool(() => {
     for text in [concat([words]), concat(["\n{words}\n"]), concat([words, " ", stray])] {
-      write_file("plain", text)
-      write_file("marked", concat([mark, text]))
       expect run_command("solve", concat([mark, text])) == run_command("solve", text)
       for command in ["check", "hint"] {
-        expect run_command("{command} 3 -1 2 --spins-file marked")
-          == run_command("{command} 3 -1 2 --spins-file plain")
+        write_file("attempt", text)
+        answer = run_command("{command} 3 -1 2 --spins-file attempt")
+        write_file("attempt", concat([mark, text]))
+        expect run_command("{command} 3 -1 2 --spins-file attempt") == answer
       }
     }
   })

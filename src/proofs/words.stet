@@ -66,6 +66,20 @@ pub proof fn split_at_break(text: [u8], at: Int) {
   }
 }
 
+// A break can't be inside a byte-order mark.
+pub proof fn split_without_mark(text: [u8], at: Int) {
+  require is_break(text, at)
+  claim if at > 0 {
+    numbers_in(without_mark(text)) == numbers_in(without_mark(text[..at])) + numbers_in(text[at..])
+  }
+
+  if at > 0 {
+    skipped = text.size - without_mark(text).size
+    prove skipped <= at and without_mark(text[..at]) == text[skipped..at]
+    split_at_break(text[skipped..], at - skipped)
+  }
+}
+
 // Going on from a break over some separators adds no word.
 pub proof fn past_separators(text: [u8], from: Int, to: Int) {
   require 0 <= from <= to <= text.size, every at in from..to { separators.has(text[at]) }
