@@ -398,3 +398,12 @@ test "a mark in an argument or on a later line is refused, and so is part of one
       == refused("'\u{fffd}1' isn't a carriage: write 3, or -3 if it faces backward")
   })
 }
+
+test "a train with semicolons between its carriages is refused in one short line" with scenarios {
+  input = List.filled_by(each(30, 100_000), at => "{at + 1}").join(";") + "\n"
+  shown = "1;2;3;4;5;6;7;8;9;10;11;12;13;14;15;16;1..."
+  with_tool(() => {
+    expect run_command("minimum", input)
+      == refused("'{shown}' isn't a carriage: write 3, or -3 if it faces backward")
+  })
+}
