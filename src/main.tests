@@ -407,3 +407,64 @@ test "a train with semicolons between its carriages is refused in one short line
       == refused("'{shown}' isn't a carriage: write 3, or -3 if it faces backward")
   })
 }
+
+// These take 1 to 4 bytes. The last is an accent, which is a code point of its own.
+const letters: List<Text> = [";", "é", "€", "🚂", "\u{301}"]
+
+type Letter = Int where 0 <= it < 5
+type Pattern = List<Letter> where it.size > 0
+
+// What a message should show of the word that has these characters.
+fn shown(characters: [Text]) -> Text {
+  characters.first_items(40).join("") + if characters.size > 40 { "..." } else { "" }
+}
+
+fn expect_spin_refused(word: Str, message: Str) {
+  write_file("attempt", "1 {word} 2")
+  expect run_command("check 2 1 --spins '1 {word} 2'") == refused(message)
+  expect run_command("hint 2 1 --spins-file attempt") == refused(message)
+  expect run_command("play 2 1", "1 {word} 2\n").stdout.lines().has("Spin 1> Sorry, {message}.")
+}
+
+test "every message shows a word's first 40 characters" (pattern: Pattern, more: u8)
+    with scenarios {
+  with_tool(() => {
+    for size in [1, 39, 40, 41, 42 + Int(more)] {
+      characters = List.filled_by(size, at => letters[pattern[at % pattern.size]])
+      word = characters.join("")
+      message = "'{shown(characters)}' isn't a carriage: write 3, or -3 if it faces backward"
+      expect run_command("show 1 '{word}' 2") == refused(message)
+      expect run_command("show", "1 {word} 2") == refused(message)
+
+      advice = "write its first and last place, as in 2-4"
+      expect_spin_refused(word, "'{shown(characters)}' isn't a spin: {advice}")
+
+      digits: List<Text> = List.filled_by(size, at => if at < size - 1 { "0" } else { "3" })
+      places = "whose places are 1 to 2"
+      expect_spin_refused(digits.join(""), "the spin {shown(digits)} is off the train, {places}")
+    }
+  })
+}
+
+test "a refusal is one line, whatever bytes the word has" with scenarios {
+  (character, escaped): (List<u8>, Str) = each(
+    ([0x0b], `\x0b`),
+    ([0x1b], `\x1b`),
+    ([0xe2, 0x80, 0xa8], `\xe2\x80\xa8`),
+    ([0xff], "\u{fffd}"),
+  )
+
+  with_tool(() => {
+    expect run_command("minimum", List.filled(1000, character).join([]))
+      == refused("'{escaped.repeat(40)}...' isn't a carriage: write 3, or -3 if it faces backward")
+  })
+}
+
+test "a number with thousands of zeros in front is read whole" with scenarios {
+  one = "0".repeat(5000) + "1"
+  with_tool(() => {
+    expect headline("check -{one} --spins {one}-{one}")
+      == (0, "Solved in 1 spin, the fewest possible!")
+    expect run_command("play -1", "{one}\n").exit_code == 0
+  })
+}

@@ -12,7 +12,12 @@ const max_illustrated = 22
 pub const unquoted_spins =
   `put the train before --spins, and several spins in quotes, as in 3 -1 2 --spins "1-2 3"`
 
+// A message about a mistake has room for its own words, and for 40 characters of up to 4 bytes each.
+spec fn is_short(message: [u8]) -> Bool { message.size <= 240 }
+
 pub fn refusal(reason: Refusal) -> Text {
+  claim is_short(result)
+
   match reason {
     :empty => "the train has no carriages"
     :too_long => "a train can have at most {train.max_carriages.with_commas()} carriages"
@@ -22,6 +27,8 @@ pub fn refusal(reason: Refusal) -> Text {
 }
 
 pub fn mistake(reason: Mistake) -> Text {
+  claim is_short(result)
+
   match reason {
     :not_a_carriage(word) => "'{word}' isn't a carriage: write 3, or -3 if it faces backward"
     :not_a_spin(word) => "'{word}' isn't a spin: write its first and last place, as in 2-4"
