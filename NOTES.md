@@ -2,7 +2,7 @@
 
 ## Open questions
 SPEC.md is silent on these, so each is left as it was built.
-1. Should a very long word be refused early, and quoted in part? A train of 100,000 that's separated by semicolons gets a message of 589 KB, and a word that never ends is read until memory runs out.
+1. Should a very long word be refused early? A word that never ends is read until memory runs out.
 2. Does `solve` have to be quick beyond 32,766 carriages? It takes under a second there, 10 s for one more, and 96 s for 100,000. SPEC.md asks for a few hundred.
 3. Should `deal` have a lower limit than a billion carriages? It takes about 18 bytes for each, twice what a hint does.
 
@@ -18,6 +18,7 @@ SPEC.md is silent on these, so each is left as it was built.
 9. The counts in a verdict are those of the attempt that was made.
 10. Leaving the quotes off some spins never gets a verdict or a hint about another train.
 11. A train or a spins file that's saved with a byte-order mark gets the same answer as it does without one.
+12. A message about a mistake in a train or an attempt is one short line, however long the input is.
 
 ## Other rules
 - An empty train is refused, since it usually means that a pipe's writer failed.

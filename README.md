@@ -41,7 +41,8 @@ An `easy` puzzle is at most three spins from sorted, and a `medium` one is fully
 one is shuffled with every carriage facing forward, so it always has a hurdle.
 
 The exit code is 1 if an attempt or a game leaves the train unsorted, 2 if the input is refused, and
-3 if the output couldn't be written.
+3 if the output couldn't be written. A message shows a word of a train or an attempt whole if it has
+up to 40 characters (Unicode code points), and otherwise as its first 40 and then `...`.
 
 ## Speed
 These are mean times for a whole run on four cores, over the mix of trains in `bench/load.py`.
@@ -77,6 +78,9 @@ can do better is only tested.
   in two, and it skips one leading byte-order mark. That takes Stet's word that its cores join their
   pieces in order. That the reader is given all of the input, and that a whole valid input is
   accepted, are only tested. So is skipping the mark in a spins file.
+- **Refusals.** The wording of a fault in a train, or of a mistaken word, is at most 240 bytes, however
+  long the input is. What's printed also has a prefix, and has its control characters escaped. That
+  it's then one line, and where a word is cut, are only tested.
 - **Writing.** The text for a train, or for some spins, spells just those carriages or spins.
 - **The graph after a spin.** A graph that's updated for a spin is the same as a new one. That
   doesn't say that either has the right cycles and hurdles, which is only tested.

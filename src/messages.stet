@@ -9,10 +9,12 @@ import ./train { Refusal, Spin, Train }
 // A longer train's drawings would bury the answer, so they're left out unless they're asked for.
 const max_illustrated = 22
 
+const max_quoted_chars = 40
+
 pub const unquoted_spins =
   `put the train before --spins, and several spins in quotes, as in 3 -1 2 --spins "1-2 3"`
 
-// A message about a mistake has room for its own words, and for 40 characters of up to 4 bytes each.
+// This leaves room for a message's own words, and for 40 quoted characters of up to 4 bytes each.
 spec fn is_short(message: [u8]) -> Bool { message.size <= 240 }
 
 pub fn refusal(reason: Refusal) -> Text {
@@ -30,10 +32,17 @@ pub fn mistake(reason: Mistake) -> Text {
   claim is_short(result)
 
   match reason {
-    :not_a_carriage(word) => "'{word}' isn't a carriage: write 3, or -3 if it faces backward"
-    :not_a_spin(word) => "'{word}' isn't a spin: write its first and last place, as in 2-4"
-    :off_the_train(word, size) => "the spin {word} is off the train, whose places are 1 to {size}"
+    :not_a_carriage(word) =>
+      "'{excerpt(word)}' isn't a carriage: write 3, or -3 if it faces backward"
+    :not_a_spin(word) => "'{excerpt(word)}' isn't a spin: write its first and last place, as in 2-4"
+    :off_the_train(word, size) =>
+      "the spin {excerpt(word)} is off the train, whose places are 1 to {size}"
   }
+}
+
+fn excerpt(word: Str) -> Text {
+  start = word.first_chars(max_quoted_chars)
+  if start.size < word.size { "{start}..." } else { word }
 }
 
 // Shows the sum that gives the minimum.
