@@ -95,3 +95,10 @@ refusal() {
 expect_equal "$(refusal -7 9)" "turntable: carriage 7 is repeated"
 expect_equal "$(refusal 500001 1000001)" "turntable: carriage 1000000 is missing"
 refusal x y | grep -q "'x' isn't a carriage"
+expect_equal "$(refusal "$(seq -s ';' 100000)" y)" \
+  "turntable: '1;2;3;4;5;6;7;8;9;10;11;12;13;14;15;16;1...' isn't a carriage: write 3, or -3 if it faces backward"
+
+# Only the very start of a long train may have a byte-order mark.
+mark=$(printf '\357\273\277')
+expect_equal "$({ printf %s "$mark"; towers 166667; } | turntable minimum)" 833336
+refusal "${mark}500001" 1000000 | grep -qF "'${mark}500001' isn't a carriage"
