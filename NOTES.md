@@ -1,11 +1,5 @@
 # Notes
 
-## Open questions
-SPEC.md is silent on these, so each is left as it was built.
-1. Should a very long word be refused early? A word that never ends is read until memory runs out.
-2. Does `solve` have to be quick beyond 32,766 carriages? It takes under a second there, 10 s for one more, and 96 s for 100,000. SPEC.md asks for a few hundred.
-3. Should `deal` have a lower limit than a billion carriages? It takes about 18 bytes for each, twice what a hint does.
-
 ## Rules that must always hold
 1. A spin reverses the order and the facing of its stretch, and touches nothing else. No carriage is ever lost or doubled.
 2. A train with a missing or repeated carriage is refused, and a complete one is accepted. The carriage that a refusal names really is missing or repeated.
@@ -26,6 +20,7 @@ SPEC.md is silent on these, so each is left as it was built.
 - A carriage's number may have a plus, or zeros in front.
 - A refusal names the first word that's misspelled or doesn't fit 32 bits. If there's none, it goes by the train's first fault. If that's a number beyond the train's length, it names the lowest missing carriage.
 - A misspelled carriage is refused once its word has ended, without waiting for the end of the input.
+- A word is cut to 40 characters before its control characters are escaped. An unknown option or command, or a file's name, isn't a word of a train, and up to about 1,000 characters of it are shown.
 - An option that takes a value is refused if it's given twice. So is a train for `play` beside any option for dealing.
 - Any argument between `--spins SPINS` and a lone `--` is refused, even an empty one. A wrong option is named first, and `--help` still works there.
 - A dealt puzzle has at least 2 carriages. The default is 7, at the medium level.

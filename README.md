@@ -62,6 +62,13 @@ The minimum takes linear time, and a hint about that. A train of 200,000 or more
 cores. Solving takes quadratic time: half a second for 32,766 carriages, and beyond that a method
 that's some 15 times slower takes over.
 
+## Limits
+- A train has at most a billion carriages, and `deal` goes up to that. It takes about 18 bytes of
+  memory for each carriage, so some 18 GB for a billion.
+- `solve` is only quick up to 32,766 carriages. It takes about 10 s for one more, and a minute and a
+  half for 100,000.
+- A word may be of any length, so one that never ends is read until memory runs out.
+
 ## What's proved
 These hold for every call that returns. It isn't proved that the program never stops on a bug of its
 own, or that it always finishes. "The minimum" here is the number that the graph gives. That nobody
@@ -78,9 +85,9 @@ can do better is only tested.
   in two, and it skips one leading byte-order mark. That takes Stet's word that its cores join their
   pieces in order. That the reader is given all of the input, and that a whole valid input is
   accepted, are only tested. So is skipping the mark in a spins file.
-- **Refusals.** The wording of a fault in a train, or of a mistaken word, is at most 240 bytes, however
-  long the input is. What's printed also has a prefix, and has its control characters escaped. That
-  it's then one line, and where a word is cut, are only tested.
+- **Refusals.** The wording of a fault in a train, or of a mistaken word, is at most 240 bytes,
+  however long the input is. That's before it gets its prefix, and has its control characters
+  escaped. That it's then one short line, and where a word is cut, are only tested.
 - **Writing.** The text for a train, or for some spins, spells just those carriages or spins.
 - **The graph after a spin.** A graph that's updated for a spin is the same as a new one. That
   doesn't say that either has the right cycles and hurdles, which is only tested.
@@ -113,4 +120,5 @@ solution or hint gets past them, but not that they never fail.
 - That the fast code gives the very same numbers and spins as the plain versions that the tests keep,
   however many parts the work is split into.
 - That each command passes the right train and spins to the code above, and prints its answer.
+  That includes refusing spins without quotes.
 - The drawings, the other messages, the exit codes, the levels and seeds, and the speed.
