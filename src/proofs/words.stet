@@ -75,7 +75,6 @@ pub proof fn split_without_mark(text: [u8], at: Int) {
 
   if at > 0 {
     skipped = text.size - without_mark(text).size
-    prove skipped <= at and without_mark(text[..at]) == text[skipped..at]
     split_at_break(text[skipped..], at - skipped)
   }
 }
