@@ -71,7 +71,10 @@ fn read_train(carriages: [Text]) -> Train {
 // Spins without quotes would be read as carriages, so none may follow --spins before a lone `--`.
 // `cli` doesn't say where the carriages stood, so this looks at arguments that it has accepted. In
 // those, no other option stands beside --spins, and whatever follows its value is a carriage.
-fn has_carriage_after_spins(arguments: [system.Setting]) -> Bool {
+fn has_carriage_after_spins(attempt: Attempt) -> Bool {
+  if attempt.spins is none { return false }
+
+  arguments = Env.args()
   end = arguments.find_where(word => word == "--") else arguments.size
   for at, word in arguments[..end] {
     if word == "--spins" { return at + 2 < end }
@@ -130,6 +133,8 @@ fn run(command: Command) -> u8 {
       graph = Graph(read_train(carriages))
       print(if options.explain { messages.explanation(graph) } else { "{graph.minimum()}\n" })
     }
+    :check(_, attempt) | :hint(_, attempt) if has_carriage_after_spins(attempt) =>
+      return report(exit_refused, messages.unquoted_spins)
     :check(carriages, attempt) => {
       train = read_train(carriages)
       verdict = referee.judge(train, read_spins(attempt, train))
@@ -156,8 +161,6 @@ fn report(exit_code: u8, message: Str) -> u8 {
 
 fn main() -> u8 {
   command = cli.read<Command>("turntable", reject_repeats: true) catch e { return cli.report(e) }
-  if has_carriage_after_spins(Env.args()) { return report(exit_refused, messages.unquoted_spins) }
-
   run(command) catch failure {
     match failure {
       Refusal(reason) => report(exit_refused, messages.refusal(reason))
