@@ -13,6 +13,8 @@
 10. Leaving the quotes off some spins never gets a verdict or a hint about another train.
 11. A train or a spins file that's saved with a byte-order mark gets the same answer as it does without one.
 12. A message about a mistake in a train or an attempt is one short line, however long the input is.
+13. A puzzle that's dealt to order has exactly the size, the minimum and the obstacle that were asked for.
+14. A request is refused as impossible only if no such puzzle exists.
 
 ## Other rules
 - An empty train is refused, since it usually means that a pipe's writer failed.
@@ -23,7 +25,9 @@
 - A word is cut to 40 characters before its control characters are escaped. An unknown option or command, or a file's name, isn't a word of a train, and up to about 1,000 characters of it are shown.
 - An option that takes a value is refused if it's given twice. So is a train for `play` beside any option for dealing.
 - Any argument between `--spins SPINS` and a lone `--` is refused, even an empty one. A wrong option is named first, and `--help` still works there.
-- A dealt puzzle has at least 2 carriages. The default is 7, at the medium level.
+- A dealt puzzle has at least 2 carriages, so `-n 1` is refused as a wrong size, whatever else is asked for. Without `--fewest` or `--obstacle`, the default is 7, at the medium level.
+- With only one of `--fewest` and `--obstacle`, the seed chooses the other, evenly among those that the size allows.
+- A `--fewest` that isn't 1 to 1,000,000,001 is refused as a wrong option, before the size is looked at. If no size can meet a request without `-n`, the refusal gives that obstacle's row for a billion carriages.
 - Without `--seed`, dealing names its seed on standard error.
 - An attempt that sorts the train is accepted even if it's longer than the minimum. Only where it ends counts.
 - An attempt, or a line at the prompt, is refused whole if any of its spins is malformed, backward (`4-2`) or off the train.
