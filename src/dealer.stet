@@ -4,6 +4,8 @@ import ./train { Carriage, Spin, Train, is_in_order, max_carriages }
 
 pub type PuzzleSize = Int where 2 <= it <= max_carriages
 
+pub const default_size = 7
+
 pub type Level =
   | easy    // A sorted train after three random spins.
   | medium  // Any order and any facing.

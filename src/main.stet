@@ -3,7 +3,7 @@ import cli
 import io
 import system
 import ./breakpoint_graph { Graph }
-import ./dealer { Level, PuzzleSize }
+import ./dealer { Level, PuzzleSize, default_size }
 import ./drawing
 import ./game { Game }
 import ./input
@@ -54,7 +54,6 @@ const exit_unsolved: u8 = 1
 const exit_refused: u8 = 2
 const exit_output_lost: u8 = 3
 
-const default_size = 7
 const default_level: Level = :medium
 const fresh_seeds = 1_000_000_000
 
