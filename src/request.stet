@@ -1,4 +1,5 @@
 // Which puzzles exist, and so which requests for a minimum or an obstacle can be met.
+import random
 import ./dealer { PuzzleSize, default_size }
 import ./train { max_carriages }
 
@@ -79,6 +80,18 @@ pub fn Request.new(size: PuzzleSize?, fewest: Fewest?, obstacle: Obstacle?) -> R
   var smallest = if fewest is some(spins) { max(spins - 1, default_size) } else { default_size }
   while not can_meet(smallest, fewest, obstacle) { smallest += 1 }
   Request { size: smallest, fewest, obstacle }
+}
+
+// Returns a minimum and an obstacle that go together, choosing whichever the request leaves open.
+pub fn Request.settle(self, edit rng: random.Rng) -> (Fewest, Obstacle) {
+  claim is_in_row(@size, result.0, result.1)
+  claim @fewest is none or @fewest == result.0
+  claim @obstacle is none or @obstacle == result.1
+
+  possible = Obstacle.all.filter(obstacle => can_meet(@size, @fewest, obstacle))
+  obstacle = @obstacle else possible[rng.below(possible.size)]
+  allowed = spin_range(@size, obstacle)
+  (@fewest else rng.between(allowed.low, allowed.high), obstacle)
 }
 
 fn can_meet(size: PuzzleSize, fewest: Fewest?, obstacle: Obstacle?) -> Bool {

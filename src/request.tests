@@ -1,7 +1,6 @@
 import ./samples
 import ./search
 import ./solver
-import ./textbook
 
 fn size_for(fewest: Fewest?, obstacle: Obstacle?) -> Int { Request(none, fewest, obstacle).size }
 
@@ -29,12 +28,6 @@ test "some requests fit no size" {
   })
 }
 
-fn textbook_obstacle(row: [i32]) -> Obstacle {
-  (hurdles, supers) = textbook.hurdle_counts(row)
-  if hurdles == 0 { return :clear }
-  if hurdles % 2 == 1 and supers == hurdles { :fortress } else { :hurdle }
-}
-
 fn is_accepted(size: PuzzleSize, fewest: Fewest?, obstacle: Obstacle?) -> Bool {
   _ = Request(size, fewest, obstacle) catch _ { return false }
   true
@@ -42,7 +35,8 @@ fn is_accepted(size: PuzzleSize, fewest: Fewest?, obstacle: Obstacle?) -> Bool {
 
 test "a request is accepted exactly when exhaustive search finds such a train" {
   size = each(2..=5)
-  found = Set.of(search.fewest_spins(size).map((row, spins) => (spins, textbook_obstacle(row))))
+  found =
+    Set.of(search.fewest_spins(size).map((row, spins) => (spins, samples.textbook_obstacle(row))))
   for fewest in 1..=size + 3 {
     expect is_accepted(size, fewest, none) == found.any(kind => kind.0 == fewest)
     for obstacle in Obstacle.all {
@@ -62,7 +56,7 @@ test "however components are nested, a train like that can be asked for" {
   var fortresses = 0
   for seed in 0..10_000 {
     train = samples.nested_train(seed, 6 + seed % 3)
-    obstacle = textbook_obstacle(train.carriages)
+    obstacle = samples.textbook_obstacle(train.carriages)
     expect is_accepted(train.size(), solver.minimum(train), obstacle)
     fortresses += Int(obstacle == :fortress)
   }

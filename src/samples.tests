@@ -1,9 +1,18 @@
 // Trains for the other modules' tests.
 import random
+import ./request { Obstacle }
+import ./textbook
 import ./train { Carriage, Train }
 
 pub fn train_of(carriages: [Carriage]) -> Train {
   Train(carriages) catch e { panic("a sample was refused: {e}") }
+}
+
+// What stands in a row's way, by the slow model.
+pub fn textbook_obstacle(row: [i32]) -> Obstacle {
+  (hurdles, supers) = textbook.hurdle_counts(row)
+  if hurdles == 0 { return :clear }
+  if hurdles % 2 == 1 and supers == hurdles { :fortress } else { :hurdle }
 }
 
 // Each carriage faces backward with this probability. Hurdles are commonest when it's low.
