@@ -10,7 +10,9 @@ import ./input
 import ./messages
 import ./notation { Mistake }
 import ./referee
+import ./request { Fewest, Impossible, Obstacle, Request }
 import ./solver
+import ./to_order
 import ./train { Refusal, Spin, Train }
 import ./words { byte_order_mark }
 
@@ -30,10 +32,14 @@ type Command =
 
 // Each is none unless it's given, so that `play` can tell whether any was.
 data DealOptions {
-  size: PuzzleSize? = none,  // how many carriages, 7 by default
-  level: Level? = none,      // how it's scrambled, medium by default
-  seed: Int? = none,         // deal the same puzzle again
+  size: PuzzleSize? = none,    // how many carriages, 7 by default, or more if the puzzle needs them
+  level: Level? = none,        // how it's scrambled, medium by default
+  fewest: Fewest? = none,      // the puzzle's exact minimum of spins, in place of a level
+  obstacle: Obstacle? = none,  // what stands in the way, in place of a level
+  seed: Int? = none,           // deal the same puzzle again
 }
+  where level is none or (fewest is none and obstacle is none),
+    "--level can't be given with --fewest or --obstacle"
 
 data MinimumOptions {
   explain: Bool,  // show the cycles, hurdles and fortress behind the number
@@ -47,7 +53,11 @@ data Attempt {
 } where spins is none or spins_file is none, "give --spins or --spins-file, but not both"
 
 Command is cli.Cli
-DealOptions is cli.Cli { size as "-n --size", level as "--level" }
+
+DealOptions is cli.Cli {
+  size as "-n --size", level as "--level", fewest as "--fewest K", obstacle as "--obstacle"
+}
+
 Attempt is cli.Cli { spins as "--spins SPINS" }
 
 const exit_unsolved: u8 = 1
@@ -93,11 +103,22 @@ fn read_spins(attempt: Attempt, train: Train) -> List<Spin> {
   notation.parse_spins(text, train.size())
 }
 
-// The seed goes to standard error, so that the train alone can be piped to another command.
 fn deal(options: DealOptions) -> Train {
+  DealOptions { size, level, fewest, obstacle, .. } = options
+  if fewest is none and obstacle is none {
+    return dealer.deal(size else default_size, level else default_level, choose_seed(options))
+  }
+
+  // An impossible request has to be refused before a seed is named.
+  request = Request(size, fewest, obstacle)
+  to_order.deal(request, choose_seed(options))
+}
+
+// The seed goes to standard error, so that the train alone can be piped to another command.
+fn choose_seed(options: DealOptions) -> Int {
   seed = options.seed else Random.below(fresh_seeds)
   if options.seed is none { Log.line("Dealt with --seed {seed}") }
-  dealer.deal(options.size else default_size, options.level else default_level, seed)
+  seed
 }
 
 // Returns true if the player sorted the train.
@@ -164,6 +185,7 @@ fn main() -> u8 {
     match failure {
       Refusal(reason) => report(exit_refused, messages.refusal(reason))
       Mistake(reason) => report(exit_refused, messages.mistake(reason))
+      Impossible(reason) => report(exit_refused, messages.impossible(reason))
       io.Error(cause) => report(exit_refused, "{cause}")
       OutputLost(lost) => report(exit_output_lost, "the output is incomplete: {lost.cause}")
     }

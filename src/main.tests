@@ -240,10 +240,132 @@ test "a puzzle has 7 carriages at the medium level by default" with scenarios {
 
 test "an option for dealing can't be given twice either" with scenarios {
   command = each("deal", "play")
-  (option, value) = each(("--size", "5"), ("--level", "easy"), ("--seed", "1"))
+  (option, value) = each(
+    ("--size", "5"),
+    ("--level", "easy"),
+    ("--seed", "1"),
+    ("--fewest", "3"),
+    ("--obstacle", "none"),
+  )
   with_tool(() => {
     expect run_command("{command} {option} {value} {option} {value}")
       == refused("{option} was given twice (see --help)")
+  })
+}
+
+test "the one puzzle of 2 carriages with a hurdle is dealt and played like any other"
+    with scenarios {
+  with_tool(() => {
+    expect run_command("deal -n 2 --fewest 3 --seed 5") == CommandResult { stdout: "2 1\n" }
+
+    unseeded = run_command("deal -n 2 --obstacle hurdle")
+    expect unseeded.exit_code == 0 and unseeded.stdout == "2 1\n"
+    expect unseeded.stderr.starts_with("Dealt with --seed ")
+
+    transcript = [
+      `Put the train in order, all facing right. It can be done in 3 spins.`,
+      `Type the places to spin, as in 2-4 or 3, or else hint, check, undo or quit.`,
+      ` ___   ___`,
+      `| 2 >-| 1 >`,
+      `_o_o___o_o_`,
+      ` (1)   (2)`,
+      "",
+      `Spin 1>  ___   ___`,
+      `< 1 |-< 2 |`,
+      `_o_o___o_o_`,
+      ` (1)   (2)`,
+      "",
+      `Spin 2> Solved in 3 spins, the fewest possible!`,
+      ` ___   ___`,
+      `| 1 >-| 2 >`,
+      `_o_o___o_o_`,
+      ` (1)   (2)`,
+    ]
+    expect run_command("play -n 2 --fewest 3 --obstacle hurdle --seed 1", "1-2\n1 2\n")
+      == CommandResult { stdout: transcript.join("\n") + "\n" }
+  })
+}
+
+// Deals a puzzle, and returns its size, its minimum and its obstacle, as `minimum --explain` has
+// them.
+fn measured(options: Str) -> (Int, Int, Text) {
+  explanation = run_command("minimum --explain", run_command("deal {options}").stdout).stdout
+  counts = explanation.words().filter_map(word => word.to_int())
+  [gaps, _, hurdles, fortress, fewest] = counts else panic("nothing was dealt for {options}")
+  (
+    gaps - 1,
+    fewest,
+    if fortress == 1 { "fortress" } else if hurdles > 0 { "hurdle" } else { "none" },
+  )
+}
+
+test "a puzzle has the size, the minimum and the obstacle that were asked for" with scenarios {
+  with_tool(() => {
+    expect measured("--fewest 4") is (7, 4, _)
+    expect measured("--fewest 10") == (9, 10, "hurdle")
+    expect measured("--obstacle none") is (7, _, "none")
+    expect measured("--obstacle fortress") == (17, 16, "fortress")
+    expect measured("--obstacle fortress --fewest 17") == (19, 17, "fortress")
+    for obstacle in ["none", "hurdle", "fortress"] {
+      expect measured("-n 30 --fewest 21 --obstacle {obstacle}") == (30, 21, obstacle)
+    }
+  })
+}
+
+test "a request's seed deals the same puzzle again, in deal and play alike" with scenarios {
+  options = each("--fewest 12", "-n 30 --obstacle none", "-n 30 --fewest 20 --obstacle fortress")
+  with_tool(() => {
+    game = run_command("play {options}")
+    seed = game.stderr.trim().trim_prefix("Dealt with --seed ")
+    expect run_command("play {options} --seed {seed}").stdout == game.stdout
+
+    train = run_command("deal {options} --seed {seed}").stdout.trim()
+    expect run_command("play {train}").stdout == game.stdout
+  })
+}
+
+test "an impossible request is told what's allowed, and gets no seed" with scenarios {
+  command = each("deal", "play")
+  (options, message) = each(
+    ("-n 3 --fewest 4", "with 3 carriages, --fewest must be 1 to 3"),
+    ("-n 3 --fewest 2 --obstacle hurdle", "with 3 carriages, --fewest must be 3"),
+    ("-n 7 --fewest 8 --obstacle none", "with 7 carriages, --fewest must be 1 to 7"),
+    ("-n 1000 --fewest 1000000001", "with 1000 carriages, --fewest must be 1 to 1001"),
+    ("-n 20 --fewest 19 --obstacle fortress", "with 20 carriages, --fewest must be 16 to 18"),
+    ("-n 18 --fewest 17 --obstacle fortress", "with 18 carriages, --fewest must be 16"),
+    ("-n 16 --obstacle fortress", "a fortress needs at least 17 carriages"),
+    ("-n 16 --fewest 99 --obstacle fortress", "a fortress needs at least 17 carriages"),
+    ("--fewest 2 --obstacle hurdle", "with that --obstacle, --fewest must be 3 to 1000000001"),
+    ("--fewest 15 --obstacle fortress", "with that --obstacle, --fewest must be 16 to 999999998"),
+  )
+
+  with_tool(() => {
+    expect result_of(start_command("{command} {options}")) == refused(message)
+  })
+}
+
+test "a request is refused if it's misspelled, or stands beside a level" with scenarios {
+  command = each("deal", "play")
+  (options, message) = each(
+    ("--fewest 0", "--fewest must be 1 to 1000000001"),
+    ("--fewest -1", "--fewest must be 1 to 1000000001"),
+    ("--fewest 1000000002", "--fewest must be 1 to 1000000001"),
+    ("--fewest 1.5", "--fewest has to be an integer"),
+    ("--obstacle clear", "--obstacle has to be one of none, hurdle, fortress"),
+    ("--level medium --fewest 3", "--level can't be given with --fewest or --obstacle"),
+    ("--obstacle none --level easy", "--level can't be given with --fewest or --obstacle"),
+  )
+
+  with_tool(() => {
+    expect run_command("{command} {options}") == refused("{message} (see --help)")
+  })
+}
+
+test "the help has the options for dealing to order" with scenarios {
+  with_tool(() => {
+    help = run_command("{each("deal", "play")} --help").stdout
+    expect help.contains("--fewest K") and help.contains("--obstacle NAME")
+    expect help.contains("none, hurdle, fortress")
   })
 }
 
@@ -283,6 +405,8 @@ test "play refuses a train with any option for dealing, whatever its value" with
   options = List.filled_by(29, at => "-n {at + 2}")
     + Level.all.map(level => "--level {level.name}")
     + List.filled_by(3, at => "--seed {at - 1}")
+    + List.filled_by(9, at => "--fewest {at + 1}")
+    + ["none", "hurdle", "fortress"].map(name => "--obstacle {name}")
   with_tool(() => {
     for option in options {
       expect run_command("play 2 1 {option}")

@@ -3,6 +3,7 @@ import ./breakpoint_graph { Graph }
 import ./drawing
 import ./notation { Mistake, spin_text, spins_text }
 import ./referee { Verdict }
+import ./request { Impossible, SpinRange, min_fortress_size }
 import ./solver { Hint }
 import ./train { Refusal, Spin, Train }
 
@@ -43,6 +44,18 @@ pub fn mistake(reason: Mistake) -> Text {
 fn excerpt(word: Str) -> Text {
   start = word.first_chars(max_quoted_chars)
   if start.size < word.size { "{start}..." } else { word }
+}
+
+pub fn impossible(reason: Impossible) -> Text {
+  match reason {
+    :too_short_for_fortress => "a fortress needs at least {min_fortress_size} carriages"
+    :at_size(size, allowed) => "with {size} carriages, --fewest must be {range_text(allowed)}"
+    :at_any_size(allowed) => "with that --obstacle, --fewest must be {range_text(allowed)}"
+  }
+}
+
+fn range_text(range: SpinRange) -> Text {
+  if range.low == range.high { "{range.low}" } else { "{range.low} to {range.high}" }
 }
 
 // Shows the sum that gives the minimum.

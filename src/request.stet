@@ -1,4 +1,5 @@
 // Which puzzles exist, and so which requests for a minimum or an obstacle can be met.
+import cli
 import random
 import ./dealer { PuzzleSize, default_size }
 import ./train { max_carriages }
@@ -6,9 +7,11 @@ import ./train { max_carriages }
 pub type Fewest = Int where 1 <= it <= max_carriages + 1
 
 pub type Obstacle =
-  | clear   // No hurdle. The player calls this `none`.
+  | clear   // No hurdle.
   | hurdle  // At least one hurdle, but not a fortress.
   | fortress
+
+pub Obstacle is cli.Cli { clear as "none" }
 
 pub const min_fortress_size = 17
 
