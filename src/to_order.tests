@@ -63,6 +63,13 @@ test "100 seeds deal at least 75 puzzles of 30 carriages, with disorder anywhere
   }
 }
 
+test "a seed that a player wrote down keeps its puzzle" {
+  expect deal(Request(none, 4, none), 1).carriages == [1, -6, -4, -3, -5, -2, 7]
+  expect deal(Request(none, none, :hurdle), 1).carriages == [3, 1, 4, 2, 5, -7, 6]
+  expect deal(Request(none, 17, :fortress), 1).carriages
+    == [-1, 2, 4, 6, 5, 7, 3, 8, 13, 9, 11, 10, 12, 14, 16, 18, 17, 19, 15]
+}
+
 test "the last check lets no near miss through" {
   (hurdle, walled) = (train_of([2, 1]), train_of(smallest_fortress))
   expect not is_exactly(hurdle, 3, 3, :hurdle)

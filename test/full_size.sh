@@ -66,6 +66,21 @@ solve_and_check fortress
 nest 300 > nested
 solve_and_check nested
 
+# Deals a puzzle of this size, minimum and obstacle, and reads those back from its explanation.
+deal_and_measure() {
+  turntable deal -n "$1" --fewest "$2" --obstacle "$3" --seed 1 > train
+  measured=$(turntable minimum --explain < train | awk '{ term[NR] = substr($0, 2) + 0 } END {
+    print term[1] - 1, term[5], term[4] ? "fortress" : term[3] ? "hurdle" : "none"
+  }')
+  expect_equal "$measured" "$*"
+}
+
+for size in 999999 1000000; do
+  for fewest in 1 500000 $size; do deal_and_measure $size $fewest none; done
+  for fewest in 3 4 500000 $size $((size + 1)); do deal_and_measure $size $fewest hurdle; done
+  for fewest in 16 17 500000 999997 999998; do deal_and_measure $size $fewest fortress; done
+done
+
 # This attempt moves a billion carriages.
 seq 100000 > train
 yes 1-100000 | head -n 10000 > spins
