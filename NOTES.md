@@ -27,6 +27,7 @@
 - Any argument between `--spins SPINS` and a lone `--` is refused, even an empty one. A wrong option is named first, and `--help` still works there.
 - A dealt puzzle has at least 2 carriages, so `-n 1` is refused as a wrong size, whatever else is asked for. Without `--fewest` or `--obstacle`, the default is 7, at the medium level.
 - With only one of `--fewest` and `--obstacle`, the seed chooses the other, evenly among those that the size allows.
+- A puzzle that's dealt to order isn't drawn from all that would fit. It has one or two hurdles for `hurdle` and three for `fortress`, and the rest of its disorder is a single cycle.
 - A `--fewest` that isn't 1 to 1,000,000,001 is refused as a wrong option, before the size is looked at. If no size can meet a request without `-n`, the refusal gives that obstacle's row for a billion carriages.
 - Without `--seed`, dealing names its seed on standard error.
 - An attempt that sorts the train is accepted even if it's longer than the minimum. Only where it ends counts.

@@ -29,6 +29,7 @@ file. A second mark there, or one anywhere else in them or in an argument, is re
 | To | Run |
 |-|-|
 | Play a new puzzle at a prompt, with hints and undo | `./turntable play --level easy` |
+| Play one that takes exactly 4 spins, with no hurdle | `./turntable play --fewest 4 --obstacle none` |
 | Play a train of your own | `./turntable play 3 -1 2` |
 | Deal a puzzle and draw it | `./turntable deal -n 10 --seed 1 \| ./turntable show` |
 | Find the fewest spins | `./turntable deal -n 100000 \| ./turntable minimum` |
@@ -43,6 +44,26 @@ one is shuffled with every carriage facing forward, so it always has a hurdle.
 The exit code is 1 if an attempt or a game leaves the train unsorted, 2 if the input is refused, and
 3 if the output couldn't be written. A message shows a word of a train or an attempt whole if it has
 up to 40 characters (Unicode code points), and otherwise as its first 40 and then `...`.
+
+## Dealing to order
+In place of `--level`, `deal` and `play` take either or both of these:
+- `--fewest K` deals a puzzle whose minimum is exactly K spins.
+- `--obstacle none|hurdle|fortress` chooses what stands in the way, as `minimum --explain` counts it.
+
+A *hurdle* is a jumbled group of carriages that all face the same way, so it costs you an extra spin
+just to turn some of them around. A *fortress* is an odd number of hurdles, each guarded by another
+such group that would take its place, which costs you one more spin on top of theirs.
+
+| Obstacle | K, for N carriages |
+|-|-|
+| not given | 1 to N+1, but only to 3 if N is 3 |
+| `none`: no hurdle | 1 to N |
+| `hurdle`: at least one, but no fortress | 3 to N+1, but only 3 if N is 3 |
+| `fortress` | 16 to the largest even number below N, so N is at least 17 |
+
+With only one of the options, the seed chooses the other. Without `-n`, the size is the smallest,
+from 7 up, that can meet the request. An impossible request is refused, by a line that says what's
+allowed. The same options and `--seed` deal the same puzzle.
 
 ## Speed
 These are mean times for a whole run on four cores, over the mix of trains in `bench/load.py`.
@@ -60,7 +81,8 @@ These are mean times for a whole run on four cores, over the mix of trains in `b
 
 The minimum takes linear time, and a hint about that. A train of 200,000 or more is shared among
 cores. Solving takes quadratic time: half a second for 32,766 carriages, and beyond that a method
-that's some 15 times slower takes over.
+that's some 15 times slower takes over. Dealing to order takes linear time, and at most about 0.15 s
+for a million carriages.
 
 ## Limits
 - A train has at most a billion carriages, and `deal` goes up to that. It takes about 18 bytes of
@@ -101,15 +123,22 @@ can do better is only tested.
   mistake changes nothing, and no other line changes the spins. The game is solved exactly when the
   spins that are left sort the train, and its verdict counts only those. What it prints in reply is
   only tested.
-- **Dealing.** A dealt puzzle has the size that was asked for, and isn't sorted already.
+- **Dealing.** A puzzle that's dealt at a level has the size that was asked for, and isn't sorted
+  already.
+- **Requests.** A request for a minimum or an obstacle is called impossible exactly when the table
+  above has no such puzzle, at the given size or else at any from 2 to a billion. A given size is
+  kept, and otherwise it's the smallest from 7 up that the table allows. That the table is right,
+  and what a refusal says, are only tested.
 
 The claims are beside the code, and the lemmas that they need are mostly in src/proofs/.
 
 ## What's checked on every call
 If one of these checks failed, the program would stop instead of answering. It's proved that no
-solution or hint gets past them, but not that they never fail.
+solution, hint or puzzle gets past them, but not that they never fail.
 - Replaying a solution sorts the train, in exactly the minimum.
 - A hint lowers the minimum by one.
+- A puzzle that's dealt to order has exactly the size, the minimum and the obstacle that were asked
+  for, and isn't sorted already.
 
 ## What's only tested
 - **That the graph's minimum is the true one,** and that the solver always finds its spin. Minimums,
@@ -117,6 +146,11 @@ solution or hint gets past them, but not that they never fail.
   trains are compared with a slow model of the textbook's definitions, and with a dozen handmade
   fortresses and near misses. For the smallest fortress, a search that knows nothing of hurdles
   confirms that 15 spins can't do it.
+- **That the table has just the puzzles that exist,** and that each request in it gets dealt. The
+  table agrees with exhaustive search up to 5 carriages, and allows the handmade fortresses and
+  10,000 nested trains. Every request of up to 36 carriages is dealt and compared with the slow
+  model, and the ends of each range are dealt at a million. At 30 carriages, every request gets at
+  least 75 puzzles from 100 seeds.
 - That the fast code gives the very same numbers and spins as the plain versions that the tests keep,
   however many parts the work is split into.
 - That each command passes the right train and spins to the code above, and prints its answer.
