@@ -86,7 +86,8 @@ for a million carriages.
 
 ## Limits
 - A train has at most a billion carriages, and `deal` goes up to that. It takes about 18 bytes of
-  memory for each carriage, so some 18 GB for a billion.
+  memory for each carriage, so some 18 GB for a billion. Dealing that many to order can take 22 GB
+  and over three minutes.
 - `solve` is only quick up to 32,766 carriages. It takes about 10 s for one more, and a minute and a
   half for 100,000.
 - A word may be of any length, so one that never ends is read until memory runs out.
