@@ -1,5 +1,8 @@
 # Notes
 
+## Open question
+- Should a hint suggest the easy turn even where that wastes a spin? The ticket "Hint the easy turn first" makes no exception, but rule 5 forbids it. `-3 -2 -1` takes one spin, and turning carriage 2 first makes that three. Rule 5 is kept, so such a turn is passed over. Of the default deals with seeds 1 to 1,000, 381 have an easy turn, and 219 have one that wastes nothing.
+
 ## Rules that must always hold
 1. A spin reverses the order and the facing of its stretch, and touches nothing else. No carriage is ever lost or doubled.
 2. A train with a missing or repeated carriage is refused, and a complete one is accepted. The carriage that a refusal names really is missing or repeated.
@@ -15,6 +18,8 @@
 12. A message about a mistake in a train or an attempt is one short line, however long the input is.
 13. A puzzle that's dealt to order has exactly the size, the minimum and the obstacle that were asked for.
 14. A request is refused as impossible only if no such puzzle exists.
+15. The same train gets the same hint, from the command or at the prompt, however the player reached it.
+16. Asking for a hint never changes the game.
 
 ## Other rules
 - An empty train is refused, since it usually means that a pipe's writer failed.
@@ -33,5 +38,6 @@
 - An attempt that sorts the train is accepted even if it's longer than the minimum. Only where it ends counts.
 - An attempt, or a line at the prompt, is refused whole if any of its spins is malformed, backward (`4-2`) or off the train.
 - The prompt skips a byte-order mark at the start of each line.
+- An easy turn spins just one carriage, which stands backward at its own place. Up to 22 carriages, the hint is the easy turn nearest the front among those that waste no spin, so `2 1 -3 -4` gets `4`. If there's none, or the train is longer, the hint is the spin that the solver chooses.
 - In a game, an undone spin doesn't count, and a hint costs nothing. The end of input quits.
 - `check`, `hint` and `solve` draw only trains of up to 22 carriages. `show` and `play` draw any, in rows of up to 80 columns.
