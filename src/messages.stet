@@ -8,7 +8,7 @@ import ./solver { Hint }
 import ./train { Refusal, Spin, Train }
 
 // A longer train's drawings would bury the answer, so they're left out unless they're asked for.
-const max_illustrated = 22
+const max_illustrated = solver.max_by_hand
 
 const max_quoted_chars = 40
 

@@ -1,14 +1,24 @@
-// The solver as it was before tuning. The fast one has to choose the very same spins.
+// The solver without any tuning. The fast one has to choose the very same spins.
 import ./plain_graph { Graph, is_oriented, spin_between }
 import ./train { Spin, Train }
 
 pub fn hint(train: Train) -> Spin? {
+  if train.size() > 22 { return next_spin(train) }
+  List
+      .filled_by(train.size(), at => Spin { start: at, end: at + 1 })
+      .filter(turn => train.carriages[turn.start] == -turn.end)
+      .filter(turn => solve(train.after([turn])).size < solve(train).size)
+      .first()
+    else next_spin(train)
+}
+
+fn next_spin(train: Train) -> Spin? {
   if train.is_sorted() { none } else { choose_spin(Graph(train)) }
 }
 
 pub fn solve(train: Train) -> List<Spin> {
   var current = copy train, spins = List<Spin>()
-  while hint(current) is some(spin) {
+  while next_spin(current) is some(spin) {
     current.spin(spin)
     spins.push(spin)
   }

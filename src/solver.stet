@@ -9,6 +9,9 @@ import ./parts
 import ./scoreboard
 import ./train { Spin, Train, is_in_order, replayed, row_decides_train }
 
+// The longest train that people work by hand.
+pub const max_by_hand = 22
+
 pub fn minimum(train: Train) -> Int {
   // It doesn't matter whether the graph is new, or has been updated for a spin.
   claim every graph: Graph {
@@ -43,8 +46,8 @@ pub fn hint(take train: Train) -> Hint? {
 
   if train.is_sorted() { return none }
   graph = Graph(train)
-  spin = choose_spin(train, graph)
   spins_left = graph.minimum() - 1
+  spin = easy_turn(train, spins_left) else choose_spin(train, graph)
   spun_graph = graph.after(edit train, spin)
   if spun_graph.minimum() != spins_left { panic("the hint would waste a spin") }
   prove train.row() == replayed((old train).row(), [spin])
@@ -55,6 +58,18 @@ pub fn hint(take train: Train) -> Hint? {
   }
 
   Hint { spin, spins_left }
+}
+
+// An easy turn spins one carriage that stands backward at its own place. It can waste a spin, as in
+// -3 -2 -1, so this returns the first that leaves a minimum of `spins_left`.
+fn easy_turn(train: Train, spins_left: Int) -> Spin? {
+  if train.size() > max_by_hand { return none }
+  for at, carriage in train.carriages {
+    turn = Spin { start: at, end: at + 1 }
+    if carriage == -(at + 1) and minimum((copy train).after([turn])) == spins_left { return turn }
+  }
+
+  none
 }
 
 pub fn solve(train: Train) -> List<Spin> {

@@ -26,6 +26,55 @@ test "every hint for up to 5 carriages leads one spin closer, by exhaustive sear
   }
 }
 
+test "up to 5 carriages, the hint is the first easy turn that exhaustive search allows" {
+  fewest = search.fewest_spins(each(1..=5))
+  for row, spins in fewest {
+    train = train_of(row)
+    var expected = solve(train).first()
+    for at, carriage in reverse row {
+      turned = row.map(other => if other == carriage { -other } else { other })
+      if carriage == -(at + 1) and fewest[turned] < spins {
+        expected = Spin { start: at, end: at + 1 }
+      }
+    }
+
+    expect hint(train)?.spin == expected
+  }
+}
+
+test "an easy turn that would waste a spin is passed over" {
+  // Turning the 2 would join two cycles, and turning the 1 would make a hurdle.
+  expect hint(train_of([-3, -2, -1])) == Hint { spin: Spin { start: 0, end: 3 }, spins_left: 0 }
+  expect hint(train_of([-1, 3, 2])) == Hint { spin: Spin { start: 0, end: 2 }, spins_left: 2 }
+
+  // The 3 would waste one, but the 4 doesn't.
+  expect hint(train_of([2, 1, -3, -4])) == Hint { spin: Spin { start: 3, end: 4 }, spins_left: 3 }
+}
+
+test "a fortress or near miss with one carriage turned gets the plain solver's hint" {
+  for example in handmade() {
+    for at in 0..example.train.size() {
+      train = example.train.after([Spin { start: at, end: at + 1 }])
+      expect hint(train)?.spin == plain_solver.hint(train)
+    }
+  }
+}
+
+test "a nested train with some carriages turned gets the plain solver's hint" (
+  seed: Int,
+  turned: List<u8>,
+) {
+  for block_count in 0..10 {
+    var train = nested_train(seed, block_count)
+    for choice in turned {
+      at = Int(choice) % train.size()
+      train.spin(Spin { start: at, end: at + 1 })
+    }
+
+    expect hint(train)?.spin == plain_solver.hint(train)
+  }
+}
+
 test "handmade fortresses and near misses are solved in the spins worked out by hand" {
   for example in handmade() { expect sorts_in(example.train, example.minimum) }
 }
