@@ -28,6 +28,16 @@ test "a player who follows every hint wins in the fewest spins" (seed: Int) {
   expect game.is_solved() and game.verdict().spins_wasted() == 0
 }
 
+test "asking for a hint changes nothing, even if easy turns are tried and passed over" {
+  for row, _ in search.fewest_spins(4) {
+    var game = Game(train_of(row))
+    _ = game.answer("2-3")
+    before = copy game
+    reply = game.answer("hint")
+    expect game == before and game.answer("hint") == reply
+  }
+}
+
 test "a player who's lost gets the instructions again" {
   var game = Game(train_of([-2, 1]))
   expect game.answer(each("", " help ")) == instructions

@@ -1,5 +1,6 @@
 // These tests run the real main on a simulated machine.
 import server/scenarios { CommandResult, HostProcess, run_command, start_command, write_file }
+import ./samples
 
 fn with_tool(scene: fn()) { scenarios.run(main, autostart: false, scene) }
 
@@ -115,6 +116,182 @@ test "hint carries on from an attempt, which may be in a file" with scenarios {
     write_file("attempt", "2\n")
     expect headline("hint -2 1 --spins 2") == (0, "Spin 1-2. That's the last one.")
     expect headline("hint -2 1 --spins-file attempt") == (0, "Spin 1-2. That's the last one.")
+  })
+}
+
+fn printed(lines: [Str]) -> CommandResult { CommandResult { stdout: lines.join("\n") + "\n" } }
+
+test "hint prefers the easy turn that's nearest the front" with scenarios {
+  with_tool(() => {
+    expect run_command("hint -1 5 -2 -6 -3 7 -4") == printed([
+      `Spin 1. Then it takes 6 more.`,
+      ` ___   ___   ___   ___   ___   ___   ___`,
+      `< 1 |-| 5 >-< 2 |-< 6 |-< 3 |-| 7 >-< 4 |`,
+      `_o_o___o_o___o_o___o_o___o_o___o_o___o_o_`,
+      `\===/`,
+      ` (1)   (2)   (3)   (4)   (5)   (6)   (7)`,
+    ])
+    expect run_command("hint", "-3 1 -4 2 -5 -6 -7\n") == printed([
+      `Spin 5. Then it takes 6 more.`,
+      ` ___   ___   ___   ___   ___   ___   ___`,
+      `< 3 |-| 1 >-< 4 |-| 2 >-< 5 |-< 6 |-< 7 |`,
+      `_o_o___o_o___o_o___o_o___o_o___o_o___o_o_`,
+      `                        \===/`,
+      ` (1)   (2)   (3)   (4)   (5)   (6)   (7)`,
+    ])
+  })
+}
+
+test "the easy turn goes by the train that an attempt leaves" with scenarios {
+  with_tool(() => {
+    expect run_command("hint -2 7 4 -6 -5 3 -1 --spins 3-6") == printed([
+      `Spin 3. Then it takes 5 more.`,
+      ` ___   ___   ___   ___   ___   ___   ___`,
+      `< 2 |-| 7 >-< 3 |-| 5 >-| 6 >-< 4 |-< 1 |`,
+      `_o_o___o_o___o_o___o_o___o_o___o_o___o_o_`,
+      `            \===/`,
+      ` (1)   (2)   (3)   (4)   (5)   (6)   (7)`,
+    ])
+
+    write_file("attempt", "3-6\n")
+    expect run_command("hint -2 7 4 -6 -5 3 -1 --spins-file attempt")
+      == run_command("hint -2 7 -3 5 6 -4 -1")
+  })
+}
+
+test "the easy turn goes by a game's spins and undos" with scenarios {
+  with_tool(() => {
+    expect run_command("play -2 -1 3 -4", "hint\n4\nhint\nundo\nhint\n4 1-2\n") == printed([
+      `Put the train in order, all facing right. It can be done in 2 spins.`,
+      `Type the places to spin, as in 2-4 or 3, or else hint, check, undo or quit.`,
+      ` ___   ___   ___   ___`,
+      `< 2 |-< 1 |-| 3 >-< 4 |`,
+      `_o_o___o_o___o_o___o_o_`,
+      ` (1)   (2)   (3)   (4)`,
+      "",
+      `Spin 1> Spin 4. Then it takes 1 more.`,
+      ` ___   ___   ___   ___`,
+      `< 2 |-< 1 |-| 3 >-< 4 |`,
+      `_o_o___o_o___o_o___o_o_`,
+      `                  \===/`,
+      ` (1)   (2)   (3)   (4)`,
+      "",
+      `Spin 1>  ___   ___   ___   ___`,
+      `< 2 |-< 1 |-| 3 >-| 4 >`,
+      `_o_o___o_o___o_o___o_o_`,
+      ` (1)   (2)   (3)   (4)`,
+      "",
+      `Spin 2> Spin 1-2. That's the last one.`,
+      ` ___   ___   ___   ___`,
+      `< 2 |-< 1 |-| 3 >-| 4 >`,
+      `_o_o___o_o___o_o___o_o_`,
+      `\=========/`,
+      ` (1)   (2)   (3)   (4)`,
+      "",
+      `Spin 2>  ___   ___   ___   ___`,
+      `< 2 |-< 1 |-| 3 >-< 4 |`,
+      `_o_o___o_o___o_o___o_o_`,
+      ` (1)   (2)   (3)   (4)`,
+      "",
+      `Spin 1> Spin 4. Then it takes 1 more.`,
+      ` ___   ___   ___   ___`,
+      `< 2 |-< 1 |-| 3 >-< 4 |`,
+      `_o_o___o_o___o_o___o_o_`,
+      `                  \===/`,
+      ` (1)   (2)   (3)   (4)`,
+      "",
+      `Spin 1> Solved in 2 spins, the fewest possible!`,
+      ` ___   ___   ___   ___`,
+      `| 1 >-| 2 >-| 3 >-| 4 >`,
+      `_o_o___o_o___o_o___o_o_`,
+      ` (1)   (2)   (3)   (4)`,
+    ])
+  })
+}
+
+test "the easy turn is hinted at 22 carriages, but not at 23" with scenarios {
+  front = "3 -1 2 4 5 6 7 8 9 10 11 12 13 14 15 16 17 18 19 20 21"
+  with_tool(() => {
+    expect run_command("hint {front} -22") == printed([
+      `Spin 22. Then it takes 3 more.`,
+      ` ____   ____   ____   ____   ____   ____   ____   ____   ____   ____   ____`,
+      `|  3 >-<  1 |-|  2 >-|  4 >-|  5 >-|  6 >-|  7 >-|  8 >-|  9 >-| 10 >-| 11 >-`,
+      `_o__o___o__o___o__o___o__o___o__o___o__o___o__o___o__o___o__o___o__o___o__o__`,
+      `  (1)    (2)    (3)    (4)    (5)    (6)    (7)    (8)    (9)   (10)   (11)`,
+      "",
+      ` ____   ____   ____   ____   ____   ____   ____   ____   ____   ____   ____`,
+      `| 12 >-| 13 >-| 14 >-| 15 >-| 16 >-| 17 >-| 18 >-| 19 >-| 20 >-| 21 >-< 22 |`,
+      `_o__o___o__o___o__o___o__o___o__o___o__o___o__o___o__o___o__o___o__o___o__o_`,
+      `                                                                      \====/`,
+      ` (12)   (13)   (14)   (15)   (16)   (17)   (18)   (19)   (20)   (21)   (22)`,
+    ])
+    expect run_command("hint {front} 22 -23") == printed(["Spin 1-2. Then it takes 3 more."])
+  })
+}
+
+test "a backward carriage away from its own place is no easy turn" with scenarios {
+  with_tool(() => {
+    expect run_command("hint 1 4 -2 3 5") == printed([
+      `Spin 2-3. Then it takes 2 more.`,
+      ` ___   ___   ___   ___   ___`,
+      `| 1 >-| 4 >-< 2 |-| 3 >-| 5 >`,
+      `_o_o___o_o___o_o___o_o___o_o_`,
+      `      \=========/`,
+      ` (1)   (2)   (3)   (4)   (5)`,
+    ])
+  })
+}
+
+test "solve doesn't put the easy turn first" with scenarios {
+  with_tool(() => {
+    expect run_command("solve -2 -1 3 -4") == printed([
+      `Fewest spins: 2`,
+      `1-2 4`,
+      "",
+      `Spin 1 of 2: 1-2`,
+      ` ___   ___   ___   ___`,
+      `< 2 |-< 1 |-| 3 >-< 4 |`,
+      `_o_o___o_o___o_o___o_o_`,
+      `\=========/`,
+      ` (1)   (2)   (3)   (4)`,
+      "",
+      `Spin 2 of 2: 4`,
+      ` ___   ___   ___   ___`,
+      `| 1 >-| 2 >-| 3 >-< 4 |`,
+      `_o_o___o_o___o_o___o_o_`,
+      `                  \===/`,
+      ` (1)   (2)   (3)   (4)`,
+      "",
+      `In order:`,
+      ` ___   ___   ___   ___`,
+      `| 1 >-| 2 >-| 3 >-| 4 >`,
+      `_o_o___o_o___o_o___o_o_`,
+      ` (1)   (2)   (3)   (4)`,
+    ])
+  })
+}
+
+type Place = Int where 1 <= it <= 4
+
+test "a train gets the same hint however it was reached" (seed: Int, moves: List<(Place, Place)>)
+    with scenarios {
+  // No move touches the last carriage, so the game can't end before the hint.
+  start = samples.train_of(samples.random_train(seed, 4, 0.5).carriages + [-5])
+  spins = moves.map(((one, other)) => Spin { start: min(one, other) - 1, end: max(one, other) })
+  (train, attempt) = (notation.train_text(start), notation.spins_text(spins))
+  reached = notation.train_text(start.after(spins))
+  with_tool(() => {
+    answer = run_command("hint {reached}")
+    expect answer.stdout.starts_with("Spin ")
+
+    write_file("attempt", attempt)
+    expect run_command("hint {train} --spins '{attempt}'") == answer
+    expect run_command("hint --spins-file attempt", train) == answer
+
+    game = run_command("play {train}", "hint\n{attempt}\n4-5\nhint\nundo\nhint\n")
+    prompt = "\nSpin {spins.size + 1}> "
+    farewell = "\nTo pick up from here, play {reached}\n"
+    expect game.stdout.ends_with("{prompt}{answer.stdout}{prompt}{farewell}")
   })
 }
 
