@@ -44,6 +44,17 @@ pub fn hint(take train: Train) -> Hint? {
     left == minimum(old train) - 1
   }
 
+  // If a short train has an easy turn that wastes no spin, the hint is that or an earlier one.
+  claim every turn: Spin {
+    if (old train).size() <= 22
+        and is_easy_turn(old train, turn)
+        and (old train).after([turn]) returns turned
+        and minimum(turned) returns left
+        and left == minimum(old train) - 1 {
+      result is some(found) and is_easy_turn(old train, found.spin) and found.spin.end <= turn.end
+    }
+  }
+
   if train.is_sorted() { return none }
   graph = Graph(train)
   spins_left = graph.minimum() - 1
@@ -60,8 +71,13 @@ pub fn hint(take train: Train) -> Hint? {
   Hint { spin, spins_left }
 }
 
-// An easy turn spins one carriage that stands backward at its own place. It can waste a spin, as in
-// -3 -2 -1, so this returns the first that leaves a minimum of `spins_left`.
+// An easy turn spins one carriage that stands backward at its own place.
+spec fn is_easy_turn(train: Train, spin: Spin) -> Bool {
+  spin.start + 1 == spin.end <= train.carriages.size and train.carriages[spin.start] == -spin.end
+}
+
+// Returns the first easy turn that leaves a minimum of `spins_left`, or none for a long train.
+// Each has to be tried, since it may waste a spin, as turning the 2 in -3 -2 -1 does.
 fn easy_turn(train: Train, spins_left: Int) -> Spin? {
   if train.size() > max_by_hand { return none }
   for at, carriage in train.carriages {
