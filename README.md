@@ -38,6 +38,11 @@ file. A second mark there, or one anywhere else in them or in an argument, is re
 | Check an attempt (a long one can go in a `--spins-file`) | `./turntable check 3 -1 2 --spins "1-2 3 2-3"` |
 | Print a shortest solution, whose spins are on the second line | `./turntable solve 3 -1 2` |
 
+For a train of up to 22 carriages, a hint prefers the *easy turn*: spinning just one carriage that
+stands backward at its own place, as 4 does in `-2 -1 3 -4`. It takes the one nearest the front, but
+passes over any that would waste a spin, as turning the 2 in `-3 -2 -1` would. So a hint needn't be
+the first spin that `solve` prints.
+
 An `easy` puzzle is at most three spins from sorted, and a `medium` one is fully shuffled. A `hard`
 one is shuffled with every carriage facing forward, so it always has a hurdle.
 
@@ -116,7 +121,8 @@ can do better is only tested.
   doesn't say that either has the right cycles and hurdles, which is only tested.
 - **Hints.** There's no hint only if the train is sorted. A hint's spin is on the train, and lowers
   the minimum by one, to the number that it gives. That rests on the check below, and on the proof
-  that the updated graph is as good as a new one.
+  that the updated graph is as good as a new one. If a train of up to 22 carriages has easy turns
+  that lower the minimum by one, the hint is the one of those that's nearest the front.
 - **The referee.** It calls an attempt solved exactly when replaying it leaves the train sorted. Each
   count in the line that it prints is what the words say it is: the spins made, the minimum at the
   start, the minimum for the train that's left, or how far over the attempt is.
@@ -154,6 +160,9 @@ solution, hint or puzzle gets past them, but not that they never fail.
   least 75 puzzles from 100 seeds.
 - That the fast code gives the very same numbers and spins as the plain versions that the tests keep,
   however many parts the work is split into.
+- That a longer train, or one with no easy turn that lowers its minimum, gets the solver's usual
+  spin as its hint. That a train gets the same hint from the command and at the prompt, however it
+  was reached.
 - That each command passes the right train and spins to the code above, and prints its answer.
   That includes refusing spins without quotes.
 - The drawings, the other messages, the exit codes, the levels and seeds, and the speed.
