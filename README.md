@@ -98,44 +98,46 @@ for a million carriages.
 - A word may be of any length, so one that never ends is read until memory runs out.
 
 ## What's proved
-These hold for every call that returns. It isn't proved that the program never stops on a bug of its
-own, or that it always finishes. "The minimum" here is the number that the graph gives. That nobody
-can do better is only tested.
+Three gaps apply to all of these rules:
+- "The minimum" is the number that the graph gives. That nobody can do better is only tested.
+- They're about the answers that the program works out. That each command starts from the right
+  train and spins, and puts the answer into the right words, is only tested, except where a rule
+  says what's printed.
+- It isn't proved that the program always finishes, or that it never stops on a bug of its own.
 
+The rules:
 - **Trains.** A list of 1 to a billion numbers is accepted as a train exactly when no carriage is
   missing or repeated, and the carriage that a refusal names really is missing or repeated. However
-  a train was made or spun, it has every carriage once, and its index of their places is right.
+  a train was made or spun, it has every carriage once.
 - **Spins.** A spin reverses the order and the facing of its stretch, and touches nothing else.
-- **Reading.** The carriages and spins read from a text are the ones that were written, in order. A
-  text is called misspelled exactly when one of its words isn't a carriage, or a spin on the train.
-  Which word the message quotes is only tested.
-- **Standard input.** However the input arrives in chunks, the reader loses no number and cuts none
-  in two, and it skips one leading byte-order mark. That takes Stet's word that its cores join their
-  pieces in order. That the reader is given all of the input, and that a whole valid input is
-  accepted, are only tested. So is skipping the mark in a spins file.
-- **Refusals.** The wording of a fault in a train, or of a mistaken word, is at most 240 bytes,
-  however long the input is. That's before it gets its prefix, and has its control characters
-  escaped. That it's then one short line, and where a word is cut, are only tested.
-- **Writing.** The text for a train, or for some spins, spells just those carriages or spins.
-- **The graph after a spin.** A graph that's updated for a spin is the same as a new one. That
-  doesn't say that either has the right cycles and hurdles, which is only tested.
-- **Hints.** There's no hint only if the train is sorted. A hint's spin is on the train, and lowers
-  the minimum by one, to the number that it gives. That rests on the check below, and on the proof
-  that the updated graph is as good as a new one. If a train of up to 22 carriages has easy turns
-  that lower the minimum by one, the hint is the one of those that's nearest the front.
-- **The referee.** It calls an attempt solved exactly when replaying it leaves the train sorted. Each
-  count in the line that it prints is what the words say it is: the spins made, the minimum at the
-  start, the minimum for the train that's left, or how far over the attempt is.
-- **The game.** A line of spins adds just those spins, `undo` drops just the last, a line with a
-  mistake changes nothing, and no other line changes the spins. The game is solved exactly when the
-  spins that are left sort the train, and its verdict counts only those. What it prints in reply is
-  only tested.
+- **Reading.** The carriages and spins that are read are the ones that were written, in order. A
+  train is refused as misspelled exactly when one of its words isn't a carriage, and an attempt
+  exactly when one isn't a spin on the train. Which word the message quotes is only tested.
+- **Standard input.** If a train on standard input is accepted, no number that was read is lost or
+  cut in two, and one leading byte-order mark is skipped. For a long train, that trusts Stet to keep
+  the cores' work in order. That all of the input is read, and that it's refused only for a real
+  fault, are only tested. So is skipping the mark in a spins file.
+- **Refusals.** A message about a mistake in a train or an attempt is at most 240 bytes, however
+  long the input is, not counting its prefix or the escaping of control characters. That it's one
+  line, and where a long word is cut, are only tested.
+- **Writing.** A train or a list of spins that's written out reads back the same. That doesn't cover
+  the drawings.
+- **Hints.** A train gets a hint exactly when it isn't sorted, and the spin is on the train. Up to 22
+  carriages, if any easy turn lowers the minimum by one, the hint is the frontmost that does. That
+  every hint lowers the minimum is checked on every call (see below).
+- **Verdicts.** An attempt is called solved exactly when replaying it leaves the train sorted. The
+  counts that the verdict prints are the right ones: the spins made, the minimum at the start, the
+  minimum for the train that's left, and how far over the attempt is.
+- **The game.** A line of spins adds just those spins, `undo` drops just the last, and no other line
+  changes them, not even one with a mistake in it. The game counts as solved exactly when the spins
+  that haven't been undone sort the train, and a verdict counts only those. It isn't proved when the
+  game ends, or what it prints in reply, or that a win gets its verdict.
 - **Dealing.** A puzzle that's dealt at a level has the size that was asked for, and isn't sorted
   already.
 - **Requests.** A request for a minimum or an obstacle is called impossible exactly when the table
-  above has no such puzzle, at the given size or else at any from 2 to a billion. A given size is
-  kept, and otherwise it's the smallest from 7 up that the table allows. That the table is right,
-  and what a refusal says, are only tested.
+  above has no such puzzle: at the size given by `-n`, or without it at any size up to a billion.
+  Without `-n`, the size is the smallest from 7 up that the table allows. That the table is right is
+  only tested.
 
 The claims are beside the code, and the lemmas that they need are mostly in src/proofs/.
 
@@ -143,7 +145,8 @@ The claims are beside the code, and the lemmas that they need are mostly in src/
 If one of these checks failed, the program would stop instead of answering. It's proved that no
 solution, hint or puzzle gets past them, but not that they never fail.
 - Replaying a solution sorts the train, in exactly the minimum.
-- A hint lowers the minimum by one.
+- A hint lowers the minimum by one, to the number of spins that it says are left. The check updates
+  the graph for the spin, which is proved to give the same minimum as starting afresh.
 - A puzzle that's dealt to order has exactly the size, the minimum and the obstacle that were asked
   for, and isn't sorted already.
 
