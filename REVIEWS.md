@@ -42,3 +42,43 @@ Two small bugs. No wrong minimum, hint, solution or deal was found, and no panic
 - The 24 given cases. Odd numbers, options and bytes. A train that's cut short or sent twice, and the
   program piped into itself. Spins files behind links, from slow pipes and of 300 MB. Closed and full
   outputs.
+
+## 2027-01-07, second review, at d8a0e50
+No new bug. The code hasn't changed since the review above, and both of its bugs still happen.
+
+### For the owner to decide
+- **`solve` can take minutes on a long train that's mostly in order.** For
+  `deal -n 1000000 --fewest 30000 --obstacle none --seed 1` it took 160 s, with a right answer. With
+  `-n 30000`, which has as many spins, it took 0.3 s. README.md does say that it's only quick up to
+  32,766 carriages.
+- **`deal --obstacle fortress` has only 8 puzzles** at its default size of 17, over seeds 0 to 599.
+  Each is three blocks side by side, shaped `2 4 3 5 1` or `5 1 3 2 4`, so a player soon meets one
+  again. NOTES.md allows that, but README.md only gives the variety at 30 carriages.
+- **`show` takes about 113 bytes for each carriage,** where README.md's limits name only 18 to 22.
+  For 30 million it took 3.4 GB, and `minimum` took 0.25 GB. NOTES.md says that it draws any train,
+  but at that rate a billion needs over 100 GB. That wasn't run.
+- **Too long a train is refused only when its input ends.** `yes 1 | head -c 3000000000` was read
+  whole, in 5.7 GB, before `minimum` refused it. So an endless stream of carriages would be read
+  until memory runs out, which README.md says only of an endless word.
+- **A game gets slower with every spin.** `yes 2-4 | head -n 10000 | turntable play --seed 1` takes
+  0.9 s, and 100,000 lines take 85 s. Only a script would notice.
+
+### What was tried
+- A build with `--no-avx512`, whose code most laptops would run. It printed the same as the usual
+  build for the trains of the next two items, and was about as fast.
+- 50,000 trains made of large and small components, inside and beside each other. A fifth were
+  fortresses, and 474 had 200,000 carriages or more. A newly written Hannenhalli-Pevzner program
+  checked each `minimum --explain` and hint, and replayed 49,000 solutions. That program agrees with
+  exhaustive search up to 8 carriages, and so does README.md's table of the puzzles that exist.
+- 84 more regular trains, such as bit reversals, Gray codes, strides and numbers sorted as text, at
+  four sizes up to four million. No minimum or hint was wrong or slow.
+- `hint` for a billion carriages in reverse order, all backward, with only the last backward, and
+  with a fortress at the very end. The same hint and deal on one to four cores.
+- A real terminal: Ctrl-D on and within a line, Ctrl-C, stopping and resuming, arrow keys and pasted
+  lines. Non-blocking pipes, a socket and a folder as input, and a byte-order mark that comes in
+  pieces. A misspelled word late in a long train, with the pipe held open. A memory limit, which
+  gave 102.
+- Drawings read back, up to a million carriages, and the turntable's place in 16,000 steps of
+  `solve`. The spread of 7,800 deals, and that the seed which `play` names deals its puzzle again.
+- Trains in one quoted argument that begins with a minus, misspelled options, and spins files that
+  aren't UTF-8 or are standard input.
