@@ -578,6 +578,105 @@ test "play ends with 0 on a win, and with 1 if the player leaves" with scenarios
   })
 }
 
+test "a game that's won by undo gets its verdict" with scenarios {
+  with_tool(() => {
+    expect run_command("play 3 -1 2", "1-2 3 2-3 1\nundo\n") == printed([
+      `Put the train in order, all facing right. It can be done in 3 spins.`,
+      `Type the places to spin, as in 2-4 or 3, or else hint, check, undo or quit.`,
+      ` ___   ___   ___`,
+      `| 3 >-< 1 |-| 2 >`,
+      `_o_o___o_o___o_o_`,
+      ` (1)   (2)   (3)`,
+      "",
+      `Spin 1>  ___   ___   ___`,
+      `< 1 |-| 2 >-| 3 >`,
+      `_o_o___o_o___o_o_`,
+      ` (1)   (2)   (3)`,
+      "",
+      `Spin 5> Solved in 3 spins, the fewest possible!`,
+      ` ___   ___   ___`,
+      `| 1 >-| 2 >-| 3 >`,
+      `_o_o___o_o___o_o_`,
+      ` (1)   (2)   (3)`,
+    ])
+    expect run_command("play 3 -1 2", "1 1\n1-2 3 2-3 1 2\nundo\nundo\nquit\n") == printed([
+      `Put the train in order, all facing right. It can be done in 3 spins.`,
+      `Type the places to spin, as in 2-4 or 3, or else hint, check, undo or quit.`,
+      ` ___   ___   ___`,
+      `| 3 >-< 1 |-| 2 >`,
+      `_o_o___o_o___o_o_`,
+      ` (1)   (2)   (3)`,
+      "",
+      `Spin 1>  ___   ___   ___`,
+      `| 3 >-< 1 |-| 2 >`,
+      `_o_o___o_o___o_o_`,
+      ` (1)   (2)   (3)`,
+      "",
+      `Spin 3>  ___   ___   ___`,
+      `< 1 |-< 2 |-| 3 >`,
+      `_o_o___o_o___o_o_`,
+      ` (1)   (2)   (3)`,
+      "",
+      `Spin 8>  ___   ___   ___`,
+      `< 1 |-| 2 >-| 3 >`,
+      `_o_o___o_o___o_o_`,
+      ` (1)   (2)   (3)`,
+      "",
+      `Spin 7> Solved in 5 spins. It can be done in 3.`,
+      ` ___   ___   ___`,
+      `| 1 >-| 2 >-| 3 >`,
+      `_o_o___o_o___o_o_`,
+      ` (1)   (2)   (3)`,
+    ])
+    expect run_command("play -1", "1 1\nundo\n") == printed([
+      `Put the train in order, all facing right. It can be done in 1 spin.`,
+      `Type the places to spin, as in 2-4 or 3, or else hint, check, undo or quit.`,
+      ` ___`,
+      `< 1 |`,
+      `_o_o_`,
+      ` (1)`,
+      "",
+      `Spin 1>  ___`,
+      `< 1 |`,
+      `_o_o_`,
+      ` (1)`,
+      "",
+      `Spin 3> Solved in 1 spin, the fewest possible!`,
+      ` ___`,
+      `| 1 >`,
+      `_o_o_`,
+      ` (1)`,
+    ])
+  })
+}
+
+test "an undo that leaves the train unsorted just draws it" with scenarios {
+  with_tool(() => {
+    game = run_command("play 3 -1 2", "1-2 3 2-3 1 2\nundo\nquit\n")
+    expect game.exit_code == 1 and game.stderr == ""
+    expect game.stdout.lines() == [
+      `Put the train in order, all facing right. It can be done in 3 spins.`,
+      `Type the places to spin, as in 2-4 or 3, or else hint, check, undo or quit.`,
+      ` ___   ___   ___`,
+      `| 3 >-< 1 |-| 2 >`,
+      `_o_o___o_o___o_o_`,
+      ` (1)   (2)   (3)`,
+      "",
+      `Spin 1>  ___   ___   ___`,
+      `< 1 |-< 2 |-| 3 >`,
+      `_o_o___o_o___o_o_`,
+      ` (1)   (2)   (3)`,
+      "",
+      `Spin 6>  ___   ___   ___`,
+      `< 1 |-| 2 >-| 3 >`,
+      `_o_o___o_o___o_o_`,
+      ` (1)   (2)   (3)`,
+      "",
+      `Spin 5> To pick up from here, play -1 2 3`,
+    ]
+  })
+}
+
 test "play refuses a train with any option for dealing, whatever its value" with scenarios {
   options = List.filled_by(29, at => "-n {at + 2}")
     + Level.all.map(level => "--level {level.name}")
