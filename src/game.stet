@@ -21,6 +21,8 @@ pub fn Game.new(start: Train) -> Game {
 }
 
 pub fn Game.opening(self) -> Text {
+  claim if @is_solved() { result.starts_with(messages.score_line(@verdict())) }
+
   if @is_solved() { return messages.outcome(@verdict()) }
   fewest = solver.minimum(@start).with_noun("spin")
   "Put the train in order, all facing right. It can be done in {fewest}.\n{instructions}"
@@ -50,6 +52,11 @@ pub fn Game.answer(edit self, line: Str) -> Text {
   // A line with a mistake in it changes nothing.
   claim if not is_command and notation.parse_spins(line, @start.size()) fails _ {
     identical(self, old self) and result.starts_with("Sorry, ")
+  }
+
+  // Whatever line wins the game is answered with the verdict.
+  claim if @is_solved() and not (old self).is_solved() {
+    result.starts_with(messages.score_line(@verdict()))
   }
 
   match line.trim() {

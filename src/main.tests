@@ -1,6 +1,7 @@
 // These tests run the real main on a simulated machine.
 import server/scenarios { CommandResult, HostProcess, run_command, start_command, write_file }
 import ./samples
+import ./search
 
 fn with_tool(scene: fn()) { scenarios.run(main, autostart: false, scene) }
 
@@ -675,6 +676,54 @@ test "an undo that leaves the train unsorted just draws it" with scenarios {
       `Spin 5> To pick up from here, play -1 2 3`,
     ]
   })
+}
+
+type SpinOfTwo = Int where 0 <= it < 3
+type Turn = spins(List<SpinOfTwo>) | undo | hint | check | mistyped
+
+// With two carriages, a line often passes through the sorted train, so an undo can win.
+test "a game has one verdict of solved if it ends in order, and otherwise none" (turns: List<Turn>)
+    with scenarios {
+  names = ["1", "1-2", "2"]  // This is the order of search.neighbors.
+  with_tool(
+    () => for start, fewest in search.fewest_spins(2) {
+      var history: List<List<i32>> = [start], typed = ""
+      for turn in turns {
+        if history[history.size - 1] == [1, 2] { break }
+        typed.add(match turn {
+          :spins(made) => made.map(choice => names[choice]).join(" ") + "\n"
+          :undo => "undo\n"
+          :hint => "hint\n"
+          :check => "check\n"
+          :mistyped => "1 3\n"
+        })
+
+        if turn is :undo and history.size > 1 { _ = history.pop() }
+        if turn is :spins(made) {
+          for choice in made {
+            history.push(search.neighbors(history[history.size - 1])[choice])
+          }
+        }
+      }
+
+      // A game that has been won mustn't answer the `check`.
+      game = run_command("play {start[0]} {start[1]}", typed + "check\n")
+      if history[history.size - 1] == [1, 2] {
+        count = history.size - 1
+        rest = if count == fewest {
+          ", the fewest possible!"
+        } else {
+          ". It can be done in {fewest}."
+        }
+
+        picture = " ___   ___\n| 1 >-| 2 >\n_o_o___o_o_\n (1)   (2)\n"
+        expect game.exit_code == 0 and game.stdout.count("Solved") == 1
+        expect game.stdout.ends_with("Solved in {count.with_noun("spin")}{rest}\n{picture}")
+      } else {
+        expect game.exit_code == 1 and game.stdout.count("Solved") == 0
+      }
+    }
+  )
 }
 
 test "play refuses a train with any option for dealing, whatever its value" with scenarios {
