@@ -20,6 +20,7 @@
 14. A request is refused as impossible only if no such puzzle exists.
 15. The same train gets the same hint, from the command or at the prompt, however the player reached it.
 16. Asking for a hint never changes the game.
+17. Every game that ends with the train in order gets exactly one verdict, which counts only the spins that weren't undone.
 
 ## Other rules
 - An empty train is refused, since it usually means that a pipe's writer failed.
@@ -39,5 +40,5 @@
 - An attempt, or a line at the prompt, is refused whole if any of its spins is malformed, backward (`4-2`) or off the train.
 - The prompt skips a byte-order mark at the start of each line.
 - An easy turn spins just one carriage, which stands backward at its own place. Up to 22 carriages, the hint is the easy turn nearest the front among those that waste no spin, so `2 1 -3 -4` gets `4`. If there's none, or the train is longer, the hint is the spin that the solver chooses.
-- In a game, an undone spin doesn't count, and a hint costs nothing. The end of input quits.
+- In a game, an undone spin doesn't count, and a hint costs nothing. An undo that leaves the train in order wins. The end of input quits.
 - `check`, `hint` and `solve` draw only trains of up to 22 carriages. `show` and `play` draw any, in rows of up to 80 columns.

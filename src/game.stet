@@ -21,7 +21,9 @@ pub fn Game.new(start: Train) -> Game {
 }
 
 pub fn Game.opening(self) -> Text {
-  claim if @is_solved() { result.starts_with(messages.score_line(@verdict())) }
+  claim if @is_won() and @verdict() returns verdict {
+    result.starts_with(messages.score_line(verdict))
+  }
 
   if @is_solved() { return messages.outcome(@verdict()) }
   fewest = solver.minimum(@start).with_noun("spin")
@@ -31,8 +33,10 @@ pub fn Game.opening(self) -> Text {
 
 pub fn Game.prompt(self) -> Text { "\nSpin {@spins.size + 1}> " }
 
+pub spec fn Game.is_won(self) -> Bool { is_in_order(replayed(@start.row(), @spins)) }
+
 pub fn Game.is_solved(self) -> Bool {
-  claim result == is_in_order(replayed(@start.row(), @spins))
+  claim result == @is_won()
 
   @verdict().is_solved
 }
@@ -55,19 +59,15 @@ pub fn Game.answer(edit self, line: Str) -> Text {
   }
 
   // Whatever line wins the game is answered with the verdict.
-  claim if @is_solved() and not (old self).is_solved() {
-    result.starts_with(messages.score_line(@verdict()))
+  claim if @is_won() and not (old self).is_won() and @verdict() returns verdict {
+    result.starts_with(messages.score_line(verdict))
   }
 
   match line.trim() {
     "" | "help" => instructions
     "hint" => messages.hint(@train())
     "check" => messages.outcome(@verdict())
-    "undo" => if @spins.pop() is none {
-      "There's nothing to undo.\n"
-    } else {
-      drawing.draw(@train())
-    }
+    "undo" => if @spins.pop() is none { "There's nothing to undo.\n" } else { @after_move() }
     "quit" => {
       @has_quit = true
       "To pick up from here, play {notation.train_text(@train())}\n"
@@ -83,7 +83,13 @@ fn Game.make_spins(edit self, line: Str) -> Text {
   }
 
   @spins.extend(spins)
-  if @is_solved() { messages.outcome(@verdict()) } else { drawing.draw(@train()) }
+  @after_move()
+}
+
+// The reply to a spin or an undo, since either can win the game.
+fn Game.after_move(self) -> Text {
+  train = @train()
+  if train.is_sorted() { messages.outcome(@verdict()) } else { drawing.draw(train) }
 }
 
 fn Game.train(self) -> Train { @start.after(@spins) }
@@ -91,6 +97,7 @@ fn Game.train(self) -> Train { @start.after(@spins) }
 fn Game.verdict(self) -> Verdict {
   claim result.spins_made == @spins.size and result.fewest == solver.minimum(@start)
   claim result.reached.row() == replayed(@start.row(), @spins)
+  claim result.is_solved == @is_won()
 
   referee.judge(@start, @spins)
 }
