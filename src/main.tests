@@ -745,6 +745,9 @@ test "every command refuses a train that's incomplete or misspelled" with scenar
   with_tool(() => {
     expect run_command("{command} 1 -3 3") == refused("carriage 3 is repeated")
     expect run_command("{command} 1 4 -2") == refused("carriage 3 is missing")
+    expect run_command(command, "4 -1 7 -1 2\n") == refused("carriage 3 is missing")
+    expect run_command(command, "1 2 3 4 5 6 7 8 9 10 11 12 -12 99\n")
+      == refused("carriage 12 is repeated")
     expect run_command(command) == refused("the train has no carriages")
     expect run_command("{command} 1 two")
       == refused("'two' isn't a carriage: write 3, or -3 if it faces backward")

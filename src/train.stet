@@ -1,6 +1,7 @@
 // A train, and the puzzle's only move.
 part proofs/train
 
+import cost
 import ./parts
 import ./permutation
 
@@ -122,6 +123,9 @@ fn places_of(carriages: [Carriage]) -> List<i32> {
 fn first_fault(carriages: [Carriage]) -> Refusal {
   proved require any number in 1..=carriages.size { lacks(carriages, number) }
   claim is_true_of(result, carriages)
+
+  // A whole train takes 8 bytes for each carriage, and naming a fault mustn't add much to that.
+  claim cost.memory() <= 2 * carriages.size + 100
 
   var is_seen = List.filled(carriages.size, false)
   for at, carriage in carriages {

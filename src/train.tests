@@ -39,6 +39,38 @@ test "of all short rows, just the complete ones are accepted" {
   }
 }
 
+// The first carriage that's out of range or seen again decides what the refusal says.
+fn plain_fault(row: [Carriage]) -> Refusal? {
+  numbers = row.map(carriage => Int(carriage).abs())
+  for at, number in numbers {
+    if not (1 <= number <= row.size) {
+      return :missing(try List.filled_by(row.size, k => k + 1).first_where(k => not numbers.has(k)))
+    }
+
+    if numbers[..at].has(number) { return :repeated(number) }
+  }
+
+  none
+}
+
+test "a damaged train is refused for its first fault" (
+  seed: Int,
+  cut: u8,
+  changes: List<(u8, i8)>,
+) {
+  var row = random_train(seed, 100, 0.5).carriages
+  row.truncate(100 - cut % 4)
+  for (at, carriage) in changes { row[at % row.size] = carriage }
+  fault: Refusal? = {
+    _ = Train(row)
+    none
+  } catch reason {
+    reason
+  }
+
+  expect fault == plain_fault(row)
+}
+
 test "a spin keeps the places up to date" (seed: Int, one: u8, other: u8) {
   var train = random_train(seed, 256, 0.5)
   train.spin(Spin { start: min(one, other), end: Int(max(one, other)) + 1 })

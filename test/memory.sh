@@ -26,14 +26,27 @@ expect_small() {
   [ "$peak" -le "$allowed" ] || { echo "$1 took $peak KB, where $allowed are allowed"; exit 1; }
 }
 
-# Gives the file `damaged` to a command.
+# Gives the file `damaged` to every command that reads a train.
 expect_refused() {
-  measure 2 "$1" < damaged
-  [ "$(cat err)" = "turntable: $2" ] || { echo "$1: expected '$2', but got '$(cat err)'"; exit 1; }
-  [ ! -s out ] || { echo "$1 printed something before it said '$2'"; exit 1; }
-  expect_small "$1, to say '$2',"
+  for command in show minimum check hint solve; do
+    measure 2 $command < damaged
+    [ "$(cat err)" = "turntable: $1" ] || { echo "expected '$1', but got '$(cat err)'"; exit 1; }
+    [ ! -s out ] || { echo "$command printed something before it said '$1'"; exit 1; }
+    expect_small "$command, to say '$1',"
+  done
 }
 
+# These are cut short, and have a repeat or a stray number at either end.
 head -n -10 train > damaged
-lowest_lost=$(tail -n 10 train | tr -d - | sort -n | head -n 1)
-expect_refused minimum "carriage $lowest_lost is missing"
+expect_refused "carriage $(tail -n 10 train | tr -d - | sort -n | head -n 1) is missing"
+
+first=$(head -n 1 train | tr -d -)
+last=$(tail -n 1 train | tr -d -)
+sed "2s/.*/$first/" train > damaged
+expect_refused "carriage $first is repeated"
+sed "\$s/.*/$first/" train > damaged
+expect_refused "carriage $first is repeated"
+sed "1s/.*/2147483647/" train > damaged
+expect_refused "carriage $first is missing"
+sed "\$s/.*/-$((size + 1))/" train > damaged
+expect_refused "carriage $last is missing"
