@@ -25,6 +25,7 @@
 ## Other rules
 - An empty train is refused, since it usually means that a pipe's writer failed.
 - A train has at most a billion carriages, so that the graph fits 32-bit numbers. Memory, at 9 bytes or more for each carriage, may run out first, which exits with 102.
+- Refusing a missing or repeated carriage takes at most half as much memory again as `minimum` takes for a whole train of that length.
 - A carriage's number may have a plus, or zeros in front.
 - A refusal names the first word that's misspelled or doesn't fit 32 bits. If there's none, it goes by the train's first fault. If that's a number beyond the train's length, it names the lowest missing carriage.
 - A misspelled carriage is refused once its word has ended, without waiting for the end of the input.

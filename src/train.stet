@@ -89,6 +89,12 @@ spec fn lacks(carriages: [Carriage], number: Int) -> Bool {
   every carriage in carriages { number_of(carriage) != number }
 }
 
+// Just the missing carriages have 0 for their place.
+spec fn shows_the_missing(places: [i32], carriages: [Carriage]) -> Bool {
+  places.size == carriages.size
+    and every at, place in places { (place == 0) == lacks(carriages, at + 1) }
+}
+
 pub fn Train.new(take carriages: List<Carriage>) -> Train {
   claim succeeds == (1 <= (old carriages).size <= max_carriages and is_complete(old carriages))
   claim if succeeds { result.carriages == old carriages }
@@ -99,7 +105,7 @@ pub fn Train.new(take carriages: List<Carriage>) -> Train {
 
   // If no carriage is missing, there's no room for one to be repeated.
   places = places_of(carriages)
-  if permutation.has_zero(places) { fail first_fault(carriages) }
+  if permutation.has_zero(places) { fail first_fault(carriages, places) }
   Train { carriages, places }
 }
 
@@ -107,8 +113,7 @@ fn places_of(carriages: [Carriage]) -> List<i32> {
   proved require carriages.size <= max_carriages
   claim result.has(0) == not is_complete(carriages)
   claim if is_complete(carriages) { are_places_of(result, carriages) }
-  claim result.size == carriages.size
-  claim every at, place in result { place != 0 or lacks(carriages, at + 1) }
+  claim shows_the_missing(result, carriages)
 
   places = permutation.inverse(carriages, parts.count_for(carriages.size))
   proof if places.has(0) {
@@ -120,9 +125,12 @@ fn places_of(carriages: [Carriage]) -> List<i32> {
   places
 }
 
-fn first_fault(carriages: [Carriage]) -> Refusal {
-  proved require any number in 1..=carriages.size { lacks(carriages, number) }
+fn first_fault(carriages: [Carriage], places: [i32]) -> Refusal {
+  proved require places.has(0) and shows_the_missing(places, carriages)
   claim is_true_of(result, carriages)
+  claim if result is :missing(number) {
+    every lower in 1..number { not lacks(carriages, lower) }
+  }
 
   // A whole train takes 8 bytes for each carriage, and naming a fault mustn't add much to that.
   claim cost.memory() <= 2 * carriages.size + 100
@@ -139,18 +147,8 @@ fn first_fault(carriages: [Carriage]) -> Refusal {
     is_seen[number - 1] = true
   }
 
-  :missing(first_missing(carriages))
-}
-
-// Returns the lowest number that no carriage has.
-fn first_missing(carriages: [Carriage]) -> Int {
-  claim result >= 1 and lacks(carriages, result)
-  claim every lower in 1..result { not lacks(carriages, lower) }
-
-  numbers = Set.of(carriages.map(carriage => Int(carriage).abs()))
-  var number = 1
-  while numbers.has(number) { number += 1 }
-  number
+  lowest = places.find(0) else panic("a train was refused with no carriage missing")
+  :missing(lowest + 1)
 }
 
 pub fn Train.size(self) -> Size { @carriages.size }
