@@ -3,7 +3,7 @@ import cores
 import io
 import ./notation
 import ./parts
-import ./train { Carriage, Train }
+import ./train { Carriage, Train, max_carriages }
 import ./words { byte_order_mark, numbers_in, separators, without_mark }
 
 pub fn read_train() -> Train {
@@ -22,6 +22,9 @@ fn read_carriages() -> (List<Carriage>, Input) {
   claim if succeeds {
     result.1.has_ended and result.0 == numbers_in(without_mark(result.1.handed_out))
   }
+
+  // Input that has too many carriages is never read through to its end.
+  claim if succeeds { result.0.size <= max_carriages }
 
   var input = Input {}, carriages = List<Carriage>()
   while parts.count_for(carriages.size) == 1 {

@@ -1,6 +1,7 @@
 #!/bin/sh
 # Gives the built program a carriage more than a train may have. That takes 4 GB and the optimized
 # build, so run it by `stet test --thorough --scripts`.
+# It runs under `nice`, since full_size.sh is being timed beside it.
 set -eu
 
 expect_refused() {
@@ -11,7 +12,7 @@ expect_refused() {
 
 # Gives a command this many carriages, and keeps its input open until it has ended.
 run_with_open_input() {
-  timeout 40 "$PROGRAM" $command < pipe > out 2> err &
+  timeout 120 nice "$PROGRAM" $command < pipe > out 2> err &
   program=$!
   exec 3> pipe
   yes 1 | head -c $((2 * $1)) >&3 || true
@@ -21,6 +22,13 @@ run_with_open_input() {
 }
 
 mkfifo pipe
+for command in show minimum check hint solve; do
+  run_with_open_input 1000000001
+  expect_refused "a train can have at most 1,000,000,000 carriages"
+done
+
+# One fewer isn't too many, so it's judged by its carriages.
 command=minimum
-run_with_open_input 1000000001
-expect_refused "a train can have at most 1,000,000,000 carriages"
+code=0
+yes 1 | head -c 2000000000 | nice "$PROGRAM" $command > out 2> err || code=$?
+expect_refused "carriage 1 is repeated"
