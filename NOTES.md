@@ -5,7 +5,7 @@
 
 ## Rules that must always hold
 1. A spin reverses the order and the facing of its stretch, and touches nothing else. No carriage is ever lost or doubled.
-2. A train with a missing or repeated carriage is refused, and a complete one is accepted. The carriage that a refusal names really is missing or repeated.
+2. A train with a missing or repeated carriage, or too many, is refused for a fault that it really has, and every other train is accepted. The carriage that a refusal names really is missing or repeated.
 3. Replaying a solution sorts the train, in exactly the number of spins announced.
 4. Nobody can sort a train in fewer spins than announced, even if it's a fortress.
 5. Following a hint never wastes a spin.
@@ -28,7 +28,7 @@
 - Refusing a missing or repeated carriage takes at most half as much memory again as `minimum` takes for a whole train of that length.
 - A carriage's number may have a plus, or zeros in front.
 - A refusal names the first word that's misspelled or doesn't fit 32 bits. If there's none, it goes by the train's first fault. If that's a number beyond the train's length, it names the lowest missing carriage.
-- A misspelled carriage is refused once its word has ended, without waiting for the end of the input.
+- A misspelled carriage is refused once its word has ended, without waiting for the end of the input. So is the billion-and-first carriage, and if a misspelled word follows that, either may be refused.
 - A word is cut to 40 characters before its control characters are escaped. An unknown option or command, or a file's name, isn't a word of a train, and up to about 1,000 characters of it are shown.
 - An option that takes a value is refused if it's given twice. So is a train for `play` beside any option for dealing.
 - Any argument between `--spins SPINS` and a lone `--` is refused, even an empty one. A wrong option is named first, and `--help` still works there.

@@ -3,7 +3,7 @@ import cores
 import io
 import ./notation
 import ./parts
-import ./train { Carriage, Train, max_carriages }
+import ./train { Carriage, Refusal, Train, max_carriages }
 import ./words { byte_order_mark, numbers_in, separators, without_mark }
 
 pub fn read_train() -> Train {
@@ -11,25 +11,26 @@ pub fn read_train() -> Train {
     any read_carriages returned read { result.carriages == read.0 }
   }
 
-  Train(read_carriages().0)
+  Train(read_carriages(max_carriages).0)
 }
 
 // The carriages are the numbers in all that one Input read, apart from a leading byte-order mark.
 // This also returns that Input, so that the claim can name its text. No claim rules out a second
 // Input, which would take chunks from it.
-fn read_carriages() -> (List<Carriage>, Input) {
+fn read_carriages(max_count: Size) -> (List<Carriage>, Input) {
   claim never uses Stdin except [Input.next]
   claim if succeeds {
     result.1.has_ended and result.0 == numbers_in(without_mark(result.1.handed_out))
   }
 
   // Input that has too many carriages is never read through to its end.
-  claim if succeeds { result.0.size <= max_carriages }
+  claim if succeeds { result.0.size <= max_count }
 
   var input = Input {}, carriages = List<Carriage>()
   while parts.count_for(carriages.size) == 1 {
     piece = input.next() else return (carriages, input)
     piece.parse(edit carriages)
+    if carriages.size > max_count { fail Refusal.too_long }
   }
 
   cores.fold_stream(
@@ -42,7 +43,10 @@ fn read_carriages() -> (List<Carriage>, Input) {
       piece.parse(edit more)
       more
     },
-    (edit so_far, take more) => so_far.extend(more),
+    (edit so_far, take more) => {
+      if so_far.size + more.size > max_count { fail Refusal.too_long }
+      so_far.extend(more)
+    },
   )
 }
 
