@@ -30,6 +30,9 @@ expect_text out 'Not in order after 1 spin'
 if [ -w /dev/full ]; then
   expect_exit 3 sh -c '"$PROGRAM" solve 3 -1 2 > /dev/full'
   expect_text err 'the output is incomplete'
+
+  expect_exit 3 sh -c '"$PROGRAM" --help > /dev/full'
+  expect_text err 'the output is incomplete'
 fi
 
 expect_exit 0 "$PROGRAM" --help
