@@ -69,6 +69,11 @@ const fresh_seeds = 1_000_000_000
 
 type OutputLost { cause: io.Error }
 
+// Only `print` writes to standard output. The cli library would print the help if it were let.
+claim never uses Stdout except [print, cli.read, cli.report]
+claim before cli.read<Command>(_, _, _, _, prints_help) { not prints_help }
+claim before cli.report(stop) { stop.reason is not :help }
+
 fn print(text: Str) {
   io.with_stdout(add => add(text)) catch cause { fail OutputLost { cause } }
 }
@@ -180,6 +185,8 @@ fn report(exit_code: u8, message: Str) -> u8 {
 }
 
 fn main() -> u8 {
+  claim if io.with_stdout failed _ { result == 3 }
+
   command = cli.read<Command>("turntable", reject_repeats: true) catch e { return cli.report(e) }
   run(command) catch failure {
     match failure {

@@ -27,12 +27,26 @@ expect_text err 'carriage 2 is missing'
 expect_exit 1 "$PROGRAM" check 3 -1 2 --spins 1-2
 expect_text out 'Not in order after 1 spin'
 
-if [ -w /dev/full ]; then
-  expect_exit 3 sh -c '"$PROGRAM" solve 3 -1 2 > /dev/full'
-  expect_text err 'the output is incomplete'
+# Whatever would have been printed, losing it gets the same message and exit code.
+expect_lost() {
+  expect_exit 3 sh -c '"$PROGRAM" "$@" < /dev/null > /dev/full' sh "$@"
+  [ "$(cat err)" = 'turntable: the output is incomplete: "standard output": the disk is full' ] \
+    || { echo "$*: lost its output, and said: $(cat err)"; exit 1; }
+}
 
-  expect_exit 3 sh -c '"$PROGRAM" --help > /dev/full'
-  expect_text err 'the output is incomplete'
+if [ -w /dev/full ]; then
+  expect_lost deal --seed 1
+  for command in play show minimum check hint solve; do
+    expect_lost $command 1 2 3
+    expect_lost $command 3 -1 2
+  done
+
+  for help in --help -h help; do expect_lost $help; done
+  for command in play deal show minimum check hint solve; do
+    expect_lost $command --help
+    expect_lost $command -h
+    expect_lost help $command
+  done
 fi
 
 expect_exit 0 "$PROGRAM" --help
