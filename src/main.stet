@@ -180,6 +180,16 @@ fn run(command: Command) -> u8 {
   0
 }
 
+fn run_command_line() -> u8 {
+  command = cli.read<Command>("turntable", reject_repeats: true, prints_help: false) catch stop {
+    if stop.reason is not :help { return cli.report(stop) }
+    print(stop.help.map(line => "{line}\n").join(""))
+    return 0
+  }
+
+  run(command)
+}
+
 fn report(exit_code: u8, message: Str) -> u8 {
   io.report(exit_code, "turntable: {system.unquoted_line(message)}")
 }
@@ -187,8 +197,7 @@ fn report(exit_code: u8, message: Str) -> u8 {
 fn main() -> u8 {
   claim if io.with_stdout failed _ { result == 3 }
 
-  command = cli.read<Command>("turntable", reject_repeats: true) catch e { return cli.report(e) }
-  run(command) catch failure {
+  run_command_line() catch failure {
     match failure {
       Refusal(reason) => report(exit_refused, messages.refusal(reason))
       Mistake(reason) => report(exit_refused, messages.mistake(reason))
