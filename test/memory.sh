@@ -7,14 +7,16 @@ if ! /usr/bin/time -f %M true 2> /dev/null; then
   exit 0
 fi
 
-# Runs a command, checks its exit code, and sets `peak` to its resident memory in KB.
+# Runs a command, checks its exit code, and sets `peak` to its resident memory in KB. A drawing is
+# too large to keep, so `sum` is the checksum and size of what it printed.
 measure() {
   expected_code=$1
   shift
-  code=0
-  /usr/bin/time -o usage -f %M "$PROGRAM" "$@" > out 2> err || code=$?
+  sum=$(/usr/bin/time -o usage -f '%x %M' "$PROGRAM" "$@" 2> err | cksum)
+  usage=$(tail -n 1 usage)
+  code=${usage% *}
+  peak=${usage#* }
   [ "$code" = "$expected_code" ] || { echo "$*: exit code $code: $(cat err)"; exit 1; }
-  peak=$(tail -n 1 usage)
 }
 
 size=4000000
@@ -31,7 +33,7 @@ expect_refused() {
   for command in show minimum check hint solve; do
     measure 2 $command < damaged
     [ "$(cat err)" = "turntable: $1" ] || { echo "expected '$1', but got '$(cat err)'"; exit 1; }
-    [ ! -s out ] || { echo "$command printed something before it said '$1'"; exit 1; }
+    [ "${sum#* }" = 0 ] || { echo "$command printed something before it said '$1'"; exit 1; }
     expect_small "$command, to say '$1',"
   done
 }
@@ -50,3 +52,8 @@ sed "1s/.*/2147483647/" train > damaged
 expect_refused "carriage $first is missing"
 sed "\$s/.*/-$((size + 1))/" train > damaged
 expect_refused "carriage $last is missing"
+
+# This sum is of the drawing as it was before it came a row at a time.
+measure 0 show < train
+expect_small show
+[ "$sum" = "2624215315 192666664" ] || { echo "show drew something else"; exit 1; }
