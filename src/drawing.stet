@@ -9,8 +9,13 @@ import ./train { Spin, Train }
 
 const page_width = 80
 
+// A drawing takes many times the memory of its train, so a longer one is never held whole.
+const max_held = 1000
+
 // Draws the train in as many rows as it takes, with a turntable under the spin if there is one.
 pub fn draw(train: Train, spin: Spin? = none) -> Text {
+  proved require train.size() <= max_held
+
   digits = "{train.size()}".size
   per_row = page_width / (digits + 5)
   var rows = List<Text>()

@@ -122,6 +122,28 @@ test "hint carries on from an attempt, which may be in a file" with scenarios {
 
 fn printed(lines: [Str]) -> CommandResult { CommandResult { stdout: lines.join("\n") + "\n" } }
 
+test "show draws a long train in rows" with scenarios {
+  input = "5 -23 1 12 -7 18 -2 9 20 -14 3 -11 22 6 -16 10 -19 4 13 -21 8 -15 17\n"
+  with_tool(() => {
+    expect run_command("show", input) == printed([
+      ` ____   ____   ____   ____   ____   ____   ____   ____   ____   ____   ____`,
+      `|  5 >-< 23 |-|  1 >-| 12 >-<  7 |-| 18 >-<  2 |-|  9 >-| 20 >-< 14 |-|  3 >-`,
+      `_o__o___o__o___o__o___o__o___o__o___o__o___o__o___o__o___o__o___o__o___o__o__`,
+      `  (1)    (2)    (3)    (4)    (5)    (6)    (7)    (8)    (9)   (10)   (11)`,
+      "",
+      ` ____   ____   ____   ____   ____   ____   ____   ____   ____   ____   ____`,
+      `< 11 |-| 22 >-|  6 >-< 16 |-| 10 >-< 19 |-|  4 >-| 13 >-< 21 |-|  8 >-< 15 |-`,
+      `_o__o___o__o___o__o___o__o___o__o___o__o___o__o___o__o___o__o___o__o___o__o__`,
+      ` (12)   (13)   (14)   (15)   (16)   (17)   (18)   (19)   (20)   (21)   (22)`,
+      "",
+      ` ____`,
+      `| 17 >`,
+      `_o__o_`,
+      ` (23)`,
+    ])
+  })
+}
+
 test "hint prefers the easy turn that's nearest the front" with scenarios {
   with_tool(() => {
     expect run_command("hint -1 5 -2 -6 -3 7 -4") == printed([

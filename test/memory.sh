@@ -53,7 +53,14 @@ expect_refused "carriage $first is missing"
 sed "\$s/.*/-$((size + 1))/" train > damaged
 expect_refused "carriage $last is missing"
 
-# This sum is of the drawing as it was before it came a row at a time.
+# The sums pin the drawings, to the byte.
 measure 0 show < train
 expect_small show
 [ "$sum" = "2624215315 192666664" ] || { echo "show drew something else"; exit 1; }
+
+# A game also keeps its start and the text for `quit`, but no drawing. This one spins and undoes.
+allowed=$((3 * allowed))
+printf '1\nundo\nquit\n' > lines
+measure 1 play -n $size --seed 1 < lines
+expect_small play
+[ "$sum" = "4137466924 610890821" ] || { echo "play printed something else"; exit 1; }
