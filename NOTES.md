@@ -44,4 +44,4 @@
 - The prompt skips a byte-order mark at the start of each line.
 - An easy turn spins just one carriage, which stands backward at its own place. Up to 22 carriages, the hint is the easy turn nearest the front among those that waste no spin, so `2 1 -3 -4` gets `4`. If there's none, or the train is longer, the hint is the spin that the solver chooses.
 - In a game, an undone spin doesn't count, and a hint costs nothing. An undo that leaves the train in order wins. The end of input quits.
-- `check`, `hint` and `solve` draw only trains of up to 22 carriages. `show` and `play` draw any, in rows of up to 80 columns.
+- `check`, `hint` and `solve` draw only trains of up to 22 carriages. `show` and `play` draw any, in rows of up to 80 columns, and print each row as it's drawn. `show` takes at most half as much memory again as `minimum`, and prints nothing for a refused train.

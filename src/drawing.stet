@@ -13,17 +13,22 @@ const page_width = 80
 const max_held = 1000
 
 // Draws the train in as many rows as it takes, with a turntable under the spin if there is one.
+// Each row is passed on as soon as it's drawn.
+pub fn draw_in_rows<E>(train: Train, spin: Spin?, add: fn(Str) fails E) {
+  digits = "{train.size()}".size
+  per_row = page_width / (digits + 5)
+  for start in 0..train.size() by per_row {
+    if start > 0 { add("\n") }
+    add(draw_row(train, start, min(start + per_row, train.size()), digits, spin))
+  }
+}
+
 pub fn draw(train: Train, spin: Spin? = none) -> Text {
   proved require train.size() <= max_held
 
-  digits = "{train.size()}".size
-  per_row = page_width / (digits + 5)
-  var rows = List<Text>()
-  for start in 0..train.size() by per_row {
-    rows.push(draw_row(train, start, min(start + per_row, train.size()), digits, spin))
-  }
-
-  rows.join("\n")
+  var picture = ""
+  draw_in_rows(train, spin, row => picture.add(row))
+  picture
 }
 
 fn draw_row(train: Train, start: Int, end: Int, digits: Int, spin: Spin?) -> Text {

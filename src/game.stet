@@ -1,6 +1,5 @@
 // A game at the prompt, which answers one line at a time.
 import printf
-import ./drawing
 import ./messages
 import ./notation
 import ./referee { Verdict }
@@ -14,21 +13,24 @@ pub type Game { start: Train, spins: List<Spin> = [], has_quit: Bool = false }
   claim @spins.all(spin => spin.end <= @start.carriages.size)
   claim every method { @start == old @start }
 
+// What the game says, and any train to draw below that. It may be too long to draw into the text.
+pub data Reply { text: Text = "", drawn: Train? = none }
+
 pub fn Game.new(start: Train) -> Game {
   claim result.start == start and result.spins.is_empty() and not result.has_quit
 
   Game { start }
 }
 
-pub fn Game.opening(self) -> Text {
+pub fn Game.opening(self) -> Reply {
   claim if @is_won() and @verdict() returns verdict {
-    result.starts_with(messages.score_line(verdict))
+    result.text.starts_with(messages.score_line(verdict))
   }
 
-  if @is_solved() { return messages.outcome(@verdict()) }
+  if @is_solved() { return @outcome() }
   fewest = solver.minimum(@start).with_noun("spin")
-  "Put the train in order, all facing right. It can be done in {fewest}.\n{instructions}"
-    + drawing.draw(@start)
+  text = "Put the train in order, all facing right. It can be done in {fewest}.\n{instructions}"
+  Reply { text, drawn: @start }
 }
 
 pub fn Game.prompt(self) -> Text { "\nSpin {@spins.size + 1}> " }
@@ -43,7 +45,7 @@ pub fn Game.is_solved(self) -> Bool {
 
 pub fn Game.is_over(self) -> Bool { @has_quit or @is_solved() }
 
-pub fn Game.answer(edit self, line: Str) -> Text {
+pub fn Game.answer(edit self, line: Str) -> Reply {
   spec word = line.trim()
   spec is_command = word is "" | "help" | "hint" | "check" | "undo" | "quit"
   claim @has_quit == (old @has_quit or word == "quit")
@@ -55,31 +57,35 @@ pub fn Game.answer(edit self, line: Str) -> Text {
 
   // A line with a mistake in it changes nothing.
   claim if not is_command and notation.parse_spins(line, @start.size()) fails _ {
-    identical(self, old self) and result.starts_with("Sorry, ")
+    identical(self, old self) and result.text.starts_with("Sorry, ")
   }
 
   // Whatever line wins the game is answered with the verdict.
   claim if @is_won() and not (old self).is_won() and @verdict() returns verdict {
-    result.starts_with(messages.score_line(verdict))
+    result.text.starts_with(messages.score_line(verdict))
   }
 
   match line.trim() {
-    "" | "help" => instructions
-    "hint" => messages.hint(@train())
-    "check" => messages.outcome(@verdict())
-    "undo" => if @spins.pop() is none { "There's nothing to undo.\n" } else { @after_move() }
+    "" | "help" => Reply { text: instructions }
+    "hint" => Reply { text: messages.hint(@train()) }
+    "check" => @outcome()
+    "undo" => if @spins.pop() is none {
+      Reply { text: "There's nothing to undo.\n" }
+    } else {
+      @after_move()
+    }
     "quit" => {
       @has_quit = true
-      "To pick up from here, play {notation.train_text(@train())}\n"
+      Reply { text: "To pick up from here, play {notation.train_text(@train())}\n" }
     }
     else => @make_spins(line)
   }
 }
 
 // If any of the line's spins is mistyped, none is made.
-fn Game.make_spins(edit self, line: Str) -> Text {
+fn Game.make_spins(edit self, line: Str) -> Reply {
   spins = notation.parse_spins(line, @start.size()) catch mistake {
-    return "Sorry, {printf.replace_control_chars(messages.mistake(mistake))}.\n"
+    return Reply { text: "Sorry, {printf.replace_control_chars(messages.mistake(mistake))}.\n" }
   }
 
   @spins.extend(spins)
@@ -87,10 +93,12 @@ fn Game.make_spins(edit self, line: Str) -> Text {
 }
 
 // The reply to a spin or an undo, since either can win the game.
-fn Game.after_move(self) -> Text {
+fn Game.after_move(self) -> Reply {
   train = @train()
-  if train.is_sorted() { messages.outcome(@verdict()) } else { drawing.draw(train) }
+  if train.is_sorted() { @outcome() } else { Reply { drawn: train } }
 }
+
+fn Game.outcome(self) -> Reply { Reply { text: messages.outcome(@verdict()) } }
 
 fn Game.train(self) -> Train { @start.after(@spins) }
 

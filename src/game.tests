@@ -1,28 +1,35 @@
+import ./drawing
 import ./samples { random_train, train_of }
 import ./search
 
+// All that the player sees after typing this line.
+fn Game.reply_to(edit self, line: Str) -> Text {
+  reply = @answer(line)
+  reply.text + (reply.drawn.map(train => drawing.draw(train)) else "")
+}
+
 test "undo takes back the last spin, which then doesn't count" {
   var game = Game(train_of([-2, 1]))
-  expect game.answer("undo") == "There's nothing to undo.\n"
-  expect game.answer("1").contains("| 2 >-| 1 >")
-  expect game.answer("check").contains("2 over the minimum")
-  expect game.answer("undo").contains("< 2 |-| 1 >")
+  expect game.reply_to("undo") == "There's nothing to undo.\n"
+  expect game.reply_to("1").contains("| 2 >-| 1 >")
+  expect game.reply_to("check").contains("2 over the minimum")
+  expect game.reply_to("undo").contains("< 2 |-| 1 >")
   expect not game.is_over()
-  expect game.answer("2 1-2").starts_with("Solved in 2 spins, the fewest possible!\n")
+  expect game.reply_to("2 1-2").starts_with("Solved in 2 spins, the fewest possible!\n")
   expect game.is_over()
 }
 
 test "a line with a mistake in it changes nothing" {
   var game = Game(train_of([-2, 1]))
-  expect game.answer(each("1 3", "1 x", "2-1", "\u{1b}[2J")).starts_with("Sorry, ")
+  expect game.reply_to(each("1 3", "1 x", "2-1", "\u{1b}[2J")).starts_with("Sorry, ")
   expect game == Game(train_of([-2, 1]))
 }
 
 test "a player who follows every hint wins in the fewest spins" (seed: Int) {
   var game = Game(random_train(seed, 9, 0.2))
   while not game.is_over() {
-    spin = game.answer("hint").trim_prefix("Spin ").cut('.').0
-    _ = game.answer(spin)
+    spin = game.reply_to("hint").trim_prefix("Spin ").cut('.').0
+    _ = game.reply_to(spin)
   }
 
   expect game.is_solved() and game.verdict().spins_wasted() == 0
@@ -31,16 +38,16 @@ test "a player who follows every hint wins in the fewest spins" (seed: Int) {
 test "asking for a hint changes nothing, even if easy turns are tried and passed over" {
   for row, _ in search.fewest_spins(4) {
     var game = Game(train_of(row))
-    _ = game.answer("2-3")
+    _ = game.reply_to("2-3")
     before = copy game
-    reply = game.answer("hint")
-    expect game == before and game.answer("hint") == reply
+    reply = game.reply_to("hint")
+    expect game == before and game.reply_to("hint") == reply
   }
 }
 
 test "a player who's lost gets the instructions again" {
   var game = Game(train_of([-2, 1]))
-  expect game.answer(each("", " help ")) == instructions
+  expect game.reply_to(each("", " help ")) == instructions
 }
 
 type Choice = Int where 0 <= it < 6
@@ -67,12 +74,12 @@ test "a game shows the train and the counts that a plain history gives" (lines: 
     if line is :undo and history.size > 1 { _ = history.pop() }
     (row, spin_count) = (history[history.size - 1], history.size - 1)
 
-    reply = game.answer(typed)
+    reply = game.reply_to(typed)
     if not made.is_empty() { expect reply.ends_with(drawing.draw(train_of(row))) }
     if line is :hint { expect reply == messages.hint(train_of(row)) }
     expect game.prompt() == "\nSpin {spin_count + 1}> "
     expect game.is_over() == (row == [1, 2, 3])
-    expect game.answer("check") == messages.outcome(Verdict {
+    expect game.reply_to("check") == messages.outcome(Verdict {
       reached: train_of(row),
       is_solved: fewest[row] == 0,
       spins_made: spin_count,

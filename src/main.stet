@@ -5,7 +5,7 @@ import system
 import ./breakpoint_graph { Graph }
 import ./dealer { Level, PuzzleSize, default_size }
 import ./drawing
-import ./game { Game }
+import ./game { Game, Reply }
 import ./input
 import ./messages
 import ./notation { Mistake }
@@ -74,8 +74,14 @@ claim never uses Stdout except [print, cli.read, cli.report]
 claim before cli.read<Command>(_, _, _, _, prints_help) { not prints_help }
 claim before cli.report(stop) { stop.reason is not :help }
 
-fn print(text: Str) {
-  io.with_stdout(add => add(text)) catch cause { fail OutputLost { cause } }
+// Prints the text, and then draws any train below it.
+fn print(text: Str = "", drawn: Train? = none) {
+  io.with_stdout(add => {
+    add(text)
+    if drawn is some(train) { drawing.draw_in_rows(train, none, row => add(row)) }
+  }) catch cause {
+    fail OutputLost { cause }
+  }
 }
 
 fn read_train(carriages: [Text]) -> Train {
@@ -126,16 +132,19 @@ fn choose_seed(options: DealOptions) -> Int {
   seed
 }
 
+fn print_reply(reply: Reply) { print(reply.text, reply.drawn) }
+
 // Returns true if the player sorted the train.
 fn play(train: Train) -> Bool {
   var game = Game(train)
-  print(game.opening())
+  print_reply(game.opening())
   while not game.is_over() {
     print(game.prompt())
     if io.read_stdin_line(system.no_limit) is some(line) {
-      print(game.answer(line.utf8_lossy()))
+      print_reply(game.answer(line.utf8_lossy()))
     } else {
-      print("\n" + game.answer("quit"))
+      print("\n")
+      print_reply(game.answer("quit"))
     }
   }
 
@@ -153,7 +162,7 @@ fn run(command: Command) -> u8 {
       if not play(train) { return exit_unsolved }
     }
     :deal(options) => print("{notation.train_text(deal(options))}\n")
-    :show(carriages) => print(drawing.draw(read_train(carriages)))
+    :show(carriages) => print(drawn: read_train(carriages))
     :minimum(carriages, options) => {
       graph = Graph(read_train(carriages))
       print(if options.explain { messages.explanation(graph) } else { "{graph.minimum()}\n" })
