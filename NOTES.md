@@ -1,7 +1,6 @@
 # Notes
 
 ## Open question
-- Should a hint suggest the easy turn even where that wastes a spin? The ticket "Hint the easy turn first" makes no exception, but rule 5 forbids it. `-3 -2 -1` takes one spin, and turning carriage 2 first makes that three. Rule 5 is kept, so such a turn is passed over. Of the default deals with seeds 1 to 1,000, 381 have an easy turn, and 219 have one that wastes nothing.
 - Does rule 18 cover a reader that goes away, as in `turntable show | head`? The program is still ended quietly by SIGPIPE then, as other tools are, which a shell shows as 141. The ticket that gave the rule doesn't list that among its faults, and says that a lost drawing "still" exits with 3. Exiting with 3 there would put an error message after every `| head`. If SIGPIPE is ignored, the code is 3.
 
 ## Rules that must always hold

@@ -165,6 +165,19 @@ test "hint prefers the easy turn that's nearest the front" with scenarios {
   })
 }
 
+test "hint passes over an easy turn that would waste a spin" with scenarios {
+  with_tool(() => {
+    expect run_command("hint -3 -2 -1") == printed([
+      `Spin 1-3. That's the last one.`,
+      ` ___   ___   ___`,
+      `< 3 |-< 2 |-< 1 |`,
+      `_o_o___o_o___o_o_`,
+      `\===============/`,
+      ` (1)   (2)   (3)`,
+    ])
+  })
+}
+
 test "the easy turn goes by the train that an attempt leaves" with scenarios {
   with_tool(() => {
     expect run_command("hint -2 7 4 -6 -5 3 -1 --spins 3-6") == printed([
