@@ -47,8 +47,10 @@ An `easy` puzzle is at most three spins from sorted, and a `medium` one is fully
 one is shuffled with every carriage facing forward, so it always has a hurdle.
 
 The exit code is 1 if an attempt or a game leaves the train unsorted, 2 if the input is refused, and
-3 if the output couldn't be written. A message shows a word of a train or an attempt whole if it has
-up to 40 characters (Unicode code points), and otherwise as its first 40 and then `...`.
+3 if the output couldn't be written, even if it's just the help. A reader that goes away, as `head`
+does, ends the program quietly by SIGPIPE (141). A message shows a word of a train or an attempt
+whole if it has up to 40 characters (Unicode code points), and otherwise as its first 40 and then
+`...`.
 
 ## Dealing to order
 In place of `--level`, `deal` and `play` take either or both of these:
@@ -93,6 +95,9 @@ for a million carriages.
 - A train has at most a billion carriages, and `deal` goes up to that. It takes about 18 bytes of
   memory for each carriage, so some 18 GB for a billion. Dealing that many to order can take 22 GB
   and over three minutes.
+- Reading stops soon after the billion-and-first carriage, so a runaway pipe is refused in 4 GB.
+- `minimum` takes about 9 bytes for each carriage. So does `show`, and so does refusing a missing or
+  repeated carriage. `play` takes about 35. Drawing takes about 3 s for ten million carriages.
 - `solve` is only quick up to 32,766 carriages. It takes about 10 s for one more, and a minute and a
   half for 100,000.
 - A word may be of any length, so one that never ends is read until memory runs out.
@@ -108,15 +113,17 @@ Three gaps apply to all of these rules:
 The rules:
 - **Trains.** A list of 1 to a billion numbers is accepted as a train exactly when no carriage is
   missing or repeated, and the carriage that a refusal names really is missing or repeated. However
-  a train was made or spun, it has every carriage once.
+  a train was made or spun, it has every carriage once. The search for the carriage to name takes at
+  most 2 more bytes for each carriage, plus 100, by Stet's model of memory.
 - **Spins.** A spin reverses the order and the facing of its stretch, and touches nothing else.
 - **Reading.** The carriages and spins that are read are the ones that were written, in order. A
   train is refused as misspelled exactly when one of its words isn't a carriage, and an attempt
   exactly when one isn't a spin on the train. Which word the message quotes is only tested.
 - **Standard input.** If a train on standard input is accepted, no number that was read is lost or
   cut in two, and one leading byte-order mark is skipped. For a long train, that trusts Stet to keep
-  the cores' work in order. That all of the input is read, and that it's refused only for a real
-  fault, are only tested. So is skipping the mark in a spins file.
+  the cores' work in order. That all of the input is read, that it's refused only for a real fault,
+  and that too long a train is refused before it ends, are only tested. So is skipping the mark in a
+  spins file.
 - **Refusals.** A message about a mistake in a train or an attempt is at most 240 bytes, however
   long the input is, not counting its prefix or the escaping of control characters. That it's one
   line, and where a long word is cut, are only tested.
@@ -130,8 +137,13 @@ The rules:
   minimum for the train that's left, and how far over the attempt is.
 - **The game.** A line of spins adds just those spins, `undo` drops just the last, and no other line
   changes them, not even one with a mistake in it. The game counts as solved exactly when the spins
-  that haven't been undone sort the train, and a verdict counts only those. It isn't proved when the
-  game ends, or what it prints in reply, or that a win gets its verdict.
+  that haven't been undone sort the train, and a verdict counts only those. The reply to any
+  line that wins, even `undo`, begins with the verdict, and so does the opening for a train that's
+  already in order. That the game then prints it and ends, so that a win gets exactly one, is only
+  tested. So are the other replies.
+- **Lost output.** All that goes to standard output, even the help, goes through one function. If
+  Stet tells it that a write failed, the exit code is 3. That a full disk gets that far is only
+  tested.
 - **Dealing.** A puzzle that's dealt at a level has the size that was asked for, and isn't sorted
   already.
 - **Requests.** A request for a minimum or an obstacle is called impossible exactly when the table
@@ -168,4 +180,6 @@ solution, hint or puzzle gets past them, but not that they never fail.
   was reached.
 - That each command passes the right train and spins to the code above, and prints its answer.
   That includes refusing spins without quotes.
-- The drawings, the other messages, the exit codes, the levels and seeds, and the speed.
+- The drawings, the other messages, the other exit codes, the levels and seeds, and the speed.
+- That `show`, and a refusal of a missing or repeated carriage, take at most half as much memory
+  again as `minimum` does. That's measured on four million carriages.

@@ -17,13 +17,14 @@ pub fn read_train() -> Train {
 // The carriages are the numbers in all that one Input read, apart from a leading byte-order mark.
 // This also returns that Input, so that the claim can name its text. No claim rules out a second
 // Input, which would take chunks from it.
+//
+// More than `max_count` carriages are refused without waiting for the end of the input.
 fn read_carriages(max_count: Size) -> (List<Carriage>, Input) {
   claim never uses Stdin except [Input.next]
   claim if succeeds {
     result.1.has_ended and result.0 == numbers_in(without_mark(result.1.handed_out))
   }
 
-  // Input that has too many carriages is never read through to its end.
   claim if succeeds { result.0.size <= max_count }
 
   var input = Input {}, carriages = List<Carriage>()

@@ -69,7 +69,7 @@ const fresh_seeds = 1_000_000_000
 
 type OutputLost { cause: io.Error }
 
-// Only `print` writes to standard output. The cli library would print the help if it were let.
+// Only `print` writes to standard output. By default, `cli` would print the help itself.
 claim never uses Stdout except [print, cli.read, cli.report]
 claim before cli.read<Command>(_, _, _, _, prints_help) { not prints_help }
 claim before cli.report(stop) { stop.reason is not :help }
