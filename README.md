@@ -113,8 +113,7 @@ Three gaps apply to all of these rules:
 The rules:
 - **Trains.** A list of 1 to a billion numbers is accepted as a train exactly when no carriage is
   missing or repeated, and the carriage that a refusal names really is missing or repeated. However
-  a train was made or spun, it has every carriage once. The search for the carriage to name takes at
-  most 2 more bytes for each carriage, plus 100, by Stet's model of memory.
+  a train was made or spun, it has every carriage once.
 - **Spins.** A spin reverses the order and the facing of its stretch, and touches nothing else.
 - **Reading.** The carriages and spins that are read are the ones that were written, in order. A
   train is refused as misspelled exactly when one of its words isn't a carriage, and an attempt

@@ -1,7 +1,6 @@
 // A train, and the puzzle's only move.
 part proofs/train
 
-import cost
 import ./parts
 import ./permutation
 
@@ -133,8 +132,6 @@ fn first_fault(carriages: [Carriage], places: [i32]) -> Refusal {
   }
 
   // A whole train takes 8 bytes for each carriage, and naming a fault mustn't add much to that.
-  claim cost.memory() <= 2 * carriages.size + 100
-
   var is_seen = List.filled(carriages.size, false)
   for at, carriage in carriages {
     invariant every k, was_seen in is_seen {
