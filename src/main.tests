@@ -5,8 +5,35 @@ import ./search
 
 fn with_tool(scene: fn()) { scenarios.run(main, autostart: false, scene) }
 
+// A command printed just these lines, and nothing on standard error.
+fn printed(lines: [Str], exit_code: Int = 0) -> CommandResult {
+  CommandResult { exit_code, stdout: lines.join("\n") + "\n" }
+}
+
+// A game opened by announcing this minimum, and then printed just these lines.
+fn played(fewest: Str, lines: [Str], exit_code: Int = 0) -> CommandResult {
+  goal = "Put the train in order, all facing right. It can be done in {fewest}."
+  how = "Type the places to spin, as in 2-4 or 3, or else hint, check, undo or quit."
+  printed([goal, how, lines.join("\n")], exit_code)
+}
+
 fn refused(message: Str) -> CommandResult {
   CommandResult { exit_code: 2, stderr: "turntable: {message}\n" }
+}
+
+fn not_a_carriage(word: Str) -> CommandResult {
+  refused("'{word}' isn't a carriage: write 3, or -3 if it faces backward")
+}
+
+// This is just the message, since a game says it too.
+fn not_a_spin(word: Str) -> Text {
+  "'{word}' isn't a spin: write its first and last place, as in 2-4"
+}
+
+// Returns the exit code and the first line of output.
+fn headline(arguments: Str) -> (Int, Text) {
+  ran = run_command(arguments)
+  (ran.exit_code, ran.stdout.cut('\n').0)
 }
 
 // Waits for a command to end, without closing its input.
@@ -16,47 +43,47 @@ fn result_of(process: HostProcess) -> CommandResult? {
 }
 
 test "show draws a train from its arguments or from standard input" with scenarios {
-  picture = " ___   ___\n< 2 |-| 1 >\n_o_o___o_o_\n (1)   (2)\n"
+  picture = printed([` ___   ___`, `< 2 |-| 1 >`, `_o_o___o_o_`, ` (1)   (2)`])
   with_tool(() => {
-    expect run_command("show -2 1") == CommandResult { stdout: picture }
-    expect run_command("show '-2, +1'") == CommandResult { stdout: picture }
-    expect run_command("show", input: "-2\n1\n") == CommandResult { stdout: picture }
+    expect run_command("show -2 1") == picture
+    expect run_command("show '-2, +1'") == picture
+    expect run_command("show", input: "-2\n1\n") == picture
   })
 }
 
 test "minimum prints a number, or the sum behind it" with scenarios {
   with_tool(() => {
-    expect run_command("minimum 1 2 3") == CommandResult { stdout: "0\n" }
-    expect run_command("minimum 2 1") == CommandResult { stdout: "3\n" }
+    expect run_command("minimum 1 2 3") == printed(["0"])
+    expect run_command("minimum 2 1") == printed(["3"])
     fortress = "2 4 3 5 1 6 8 10 9 11 7 12 14 16 15 17 13"
-    expect run_command("minimum --explain {fortress}").stdout.lines() == [
+    expect run_command("minimum --explain {fortress}") == printed([
       "  18  gaps, counting both ends",
       "-  6  cycles",
       "+  3  hurdles",
       "+  1  fortress",
       "= 16  fewest spins",
-    ]
+    ])
   })
 }
 
 test "hint draws the next spin" with scenarios {
   with_tool(() => {
-    expect run_command("hint 1 -3 -2").stdout.lines() == [
+    expect run_command("hint 1 -3 -2") == printed([
       `Spin 2-3. That's the last one.`,
       ` ___   ___   ___`,
       `| 1 >-< 3 |-< 2 |`,
       `_o_o___o_o___o_o_`,
       `      \=========/`,
       ` (1)   (2)   (3)`,
-    ]
+    ])
     expect run_command("hint 2 1").stdout.starts_with("Spin 1. Then it takes 2 more.\n")
-    expect run_command("hint 1 2") == CommandResult { stdout: "The train is already in order.\n" }
+    expect run_command("hint 1 2") == printed(["The train is already in order."])
   })
 }
 
 test "solve announces the minimum, lists the spins and draws each" with scenarios {
   with_tool(() => {
-    expect run_command("solve -2 1").stdout.lines() == [
+    expect run_command("solve -2 1") == printed([
       `Fewest spins: 2`,
       `2 1-2`,
       "",
@@ -79,7 +106,7 @@ test "solve announces the minimum, lists the spins and draws each" with scenario
       `| 1 >-| 2 >`,
       `_o_o___o_o_`,
       ` (1)   (2)`,
-    ]
+    ])
     expect run_command("solve 1").stdout.starts_with("Fewest spins: 0\n\n\nIn order:\n")
   })
 }
@@ -87,16 +114,9 @@ test "solve announces the minimum, lists the spins and draws each" with scenario
 test "a long train's hint and solution aren't drawn" with scenarios {
   input = List.filled_by(23, at => "{at - 23}").join(" ")
   with_tool(() => {
-    expect run_command("hint", input)
-      == CommandResult { stdout: "Spin 1-23. That's the last one.\n" }
-    expect run_command("solve", input) == CommandResult { stdout: "Fewest spins: 1\n1-23\n" }
+    expect run_command("hint", input) == printed(["Spin 1-23. That's the last one."])
+    expect run_command("solve", input) == printed(["Fewest spins: 1", "1-23"])
   })
-}
-
-// Returns the exit code and the first line of output.
-fn headline(arguments: Str) -> (Int, Text) {
-  ran = run_command(arguments)
-  (ran.exit_code, ran.stdout.cut('\n').0)
 }
 
 test "check says how an attempt went, and exits with 1 unless it sorts the train" with scenarios {
@@ -119,8 +139,6 @@ test "hint carries on from an attempt, which may be in a file" with scenarios {
     expect headline("hint -2 1 --spins-file attempt") == (0, "Spin 1-2. That's the last one.")
   })
 }
-
-fn printed(lines: [Str]) -> CommandResult { CommandResult { stdout: lines.join("\n") + "\n" } }
 
 test "show draws a long train in rows" with scenarios {
   input = "5 -23 1 12 -7 18 -2 9 20 -14 3 -11 22 6 -16 10 -19 4 13 -21 8 -15 17\n"
@@ -197,51 +215,50 @@ test "the easy turn goes by the train that an attempt leaves" with scenarios {
 
 test "the easy turn goes by a game's spins and undos" with scenarios {
   with_tool(() => {
-    expect run_command("play -2 -1 3 -4", "hint\n4\nhint\nundo\nhint\n4 1-2\n") == printed([
-      `Put the train in order, all facing right. It can be done in 2 spins.`,
-      `Type the places to spin, as in 2-4 or 3, or else hint, check, undo or quit.`,
-      ` ___   ___   ___   ___`,
-      `< 2 |-< 1 |-| 3 >-< 4 |`,
-      `_o_o___o_o___o_o___o_o_`,
-      ` (1)   (2)   (3)   (4)`,
-      "",
-      `Spin 1> Spin 4. Then it takes 1 more.`,
-      ` ___   ___   ___   ___`,
-      `< 2 |-< 1 |-| 3 >-< 4 |`,
-      `_o_o___o_o___o_o___o_o_`,
-      `                  \===/`,
-      ` (1)   (2)   (3)   (4)`,
-      "",
-      `Spin 1>  ___   ___   ___   ___`,
-      `< 2 |-< 1 |-| 3 >-| 4 >`,
-      `_o_o___o_o___o_o___o_o_`,
-      ` (1)   (2)   (3)   (4)`,
-      "",
-      `Spin 2> Spin 1-2. That's the last one.`,
-      ` ___   ___   ___   ___`,
-      `< 2 |-< 1 |-| 3 >-| 4 >`,
-      `_o_o___o_o___o_o___o_o_`,
-      `\=========/`,
-      ` (1)   (2)   (3)   (4)`,
-      "",
-      `Spin 2>  ___   ___   ___   ___`,
-      `< 2 |-< 1 |-| 3 >-< 4 |`,
-      `_o_o___o_o___o_o___o_o_`,
-      ` (1)   (2)   (3)   (4)`,
-      "",
-      `Spin 1> Spin 4. Then it takes 1 more.`,
-      ` ___   ___   ___   ___`,
-      `< 2 |-< 1 |-| 3 >-< 4 |`,
-      `_o_o___o_o___o_o___o_o_`,
-      `                  \===/`,
-      ` (1)   (2)   (3)   (4)`,
-      "",
-      `Spin 1> Solved in 2 spins, the fewest possible!`,
-      ` ___   ___   ___   ___`,
-      `| 1 >-| 2 >-| 3 >-| 4 >`,
-      `_o_o___o_o___o_o___o_o_`,
-      ` (1)   (2)   (3)   (4)`,
-    ])
+    expect run_command("play -2 -1 3 -4", "hint\n4\nhint\nundo\nhint\n4 1-2\n")
+      == played("2 spins", [
+        ` ___   ___   ___   ___`,
+        `< 2 |-< 1 |-| 3 >-< 4 |`,
+        `_o_o___o_o___o_o___o_o_`,
+        ` (1)   (2)   (3)   (4)`,
+        "",
+        `Spin 1> Spin 4. Then it takes 1 more.`,
+        ` ___   ___   ___   ___`,
+        `< 2 |-< 1 |-| 3 >-< 4 |`,
+        `_o_o___o_o___o_o___o_o_`,
+        `                  \===/`,
+        ` (1)   (2)   (3)   (4)`,
+        "",
+        `Spin 1>  ___   ___   ___   ___`,
+        `< 2 |-< 1 |-| 3 >-| 4 >`,
+        `_o_o___o_o___o_o___o_o_`,
+        ` (1)   (2)   (3)   (4)`,
+        "",
+        `Spin 2> Spin 1-2. That's the last one.`,
+        ` ___   ___   ___   ___`,
+        `< 2 |-< 1 |-| 3 >-| 4 >`,
+        `_o_o___o_o___o_o___o_o_`,
+        `\=========/`,
+        ` (1)   (2)   (3)   (4)`,
+        "",
+        `Spin 2>  ___   ___   ___   ___`,
+        `< 2 |-< 1 |-| 3 >-< 4 |`,
+        `_o_o___o_o___o_o___o_o_`,
+        ` (1)   (2)   (3)   (4)`,
+        "",
+        `Spin 1> Spin 4. Then it takes 1 more.`,
+        ` ___   ___   ___   ___`,
+        `< 2 |-< 1 |-| 3 >-< 4 |`,
+        `_o_o___o_o___o_o___o_o_`,
+        `                  \===/`,
+        ` (1)   (2)   (3)   (4)`,
+        "",
+        `Spin 1> Solved in 2 spins, the fewest possible!`,
+        ` ___   ___   ___   ___`,
+        `| 1 >-| 2 >-| 3 >-| 4 >`,
+        `_o_o___o_o___o_o___o_o_`,
+        ` (1)   (2)   (3)   (4)`,
+      ])
   })
 }
 
@@ -336,8 +353,7 @@ test "an attempt that can't be replayed is refused" with scenarios {
   with_tool(() => {
     expect run_command("{command} 2 1 --spins '1 2-3'")
       == refused("the spin 2-3 is off the train, whose places are 1 to 2")
-    expect run_command("{command} 2 1 --spins 2-1")
-      == refused("'2-1' isn't a spin: write its first and last place, as in 2-4")
+    expect run_command("{command} 2 1 --spins 2-1") == refused(not_a_spin("2-1"))
     expect run_command("{command} 2 1 --spins-file lost")
       == refused(`"lost": no such file or folder`)
     expect run_command("{command} 2 1 --spins 1 --spins-file lost").stderr.contains("not both")
@@ -416,11 +432,15 @@ test "carriages may stand anywhere but between --spins and a lone --" with scena
 
 test "every word after a lone -- is a carriage" with scenarios {
   with_tool(() => {
-    picture = " ___   ___\n| 1 >-| 2 >\n_o_o___o_o_\n (1)   (2)\n"
-    expect run_command("check --spins '1 2' -- -1 -2")
-      == CommandResult { stdout: "Solved in 2 spins, the fewest possible!\n{picture}" }
+    expect run_command("check --spins '1 2' -- -1 -2") == printed([
+      `Solved in 2 spins, the fewest possible!`,
+      ` ___   ___`,
+      `| 1 >-| 2 >`,
+      `_o_o___o_o_`,
+      ` (1)   (2)`,
+    ])
     expect run_command("check -1 {each("", "--spins 1")} -- --spins 1 2")
-      == refused("'--spins' isn't a carriage: write 3, or -3 if it faces backward")
+      == not_a_carriage("--spins")
   })
 }
 
@@ -469,33 +489,30 @@ test "an option for dealing can't be given twice either" with scenarios {
 test "the one puzzle of 2 carriages with a hurdle is dealt and played like any other"
     with scenarios {
   with_tool(() => {
-    expect run_command("deal -n 2 --fewest 3 --seed 5") == CommandResult { stdout: "2 1\n" }
+    expect run_command("deal -n 2 --fewest 3 --seed 5") == printed(["2 1"])
 
     unseeded = run_command("deal -n 2 --obstacle hurdle")
     expect unseeded.exit_code == 0 and unseeded.stdout == "2 1\n"
     expect unseeded.stderr.starts_with("Dealt with --seed ")
 
-    transcript = [
-      `Put the train in order, all facing right. It can be done in 3 spins.`,
-      `Type the places to spin, as in 2-4 or 3, or else hint, check, undo or quit.`,
-      ` ___   ___`,
-      `| 2 >-| 1 >`,
-      `_o_o___o_o_`,
-      ` (1)   (2)`,
-      "",
-      `Spin 1>  ___   ___`,
-      `< 1 |-< 2 |`,
-      `_o_o___o_o_`,
-      ` (1)   (2)`,
-      "",
-      `Spin 2> Solved in 3 spins, the fewest possible!`,
-      ` ___   ___`,
-      `| 1 >-| 2 >`,
-      `_o_o___o_o_`,
-      ` (1)   (2)`,
-    ]
     expect run_command("play -n 2 --fewest 3 --obstacle hurdle --seed 1", "1-2\n1 2\n")
-      == CommandResult { stdout: transcript.join("\n") + "\n" }
+      == played("3 spins", [
+        ` ___   ___`,
+        `| 2 >-| 1 >`,
+        `_o_o___o_o_`,
+        ` (1)   (2)`,
+        "",
+        `Spin 1>  ___   ___`,
+        `< 1 |-< 2 |`,
+        `_o_o___o_o_`,
+        ` (1)   (2)`,
+        "",
+        `Spin 2> Solved in 3 spins, the fewest possible!`,
+        ` ___   ___`,
+        `| 1 >-| 2 >`,
+        `_o_o___o_o_`,
+        ` (1)   (2)`,
+      ])
   })
 }
 
@@ -590,7 +607,7 @@ test "check accepts what solve prints for what deal deals" with scenarios {
     solution = run_command("solve", train).stdout.lines()
     expect solution[0] == "Fewest spins: {minimum}"
     expect run_command("check --spins '{solution[1]}'", train)
-      == CommandResult { stdout: "Solved in {minimum} spins, the fewest possible!\n" }
+      == printed(["Solved in {minimum} spins, the fewest possible!"])
   })
 }
 
@@ -616,9 +633,7 @@ test "play ends with 0 on a win, and with 1 if the player leaves" with scenarios
 
 test "a game that's won by undo gets its verdict" with scenarios {
   with_tool(() => {
-    expect run_command("play 3 -1 2", "1-2 3 2-3 1\nundo\n") == printed([
-      `Put the train in order, all facing right. It can be done in 3 spins.`,
-      `Type the places to spin, as in 2-4 or 3, or else hint, check, undo or quit.`,
+    expect run_command("play 3 -1 2", "1-2 3 2-3 1\nundo\n") == played("3 spins", [
       ` ___   ___   ___`,
       `| 3 >-< 1 |-| 2 >`,
       `_o_o___o_o___o_o_`,
@@ -635,38 +650,35 @@ test "a game that's won by undo gets its verdict" with scenarios {
       `_o_o___o_o___o_o_`,
       ` (1)   (2)   (3)`,
     ])
-    expect run_command("play 3 -1 2", "1 1\n1-2 3 2-3 1 2\nundo\nundo\nquit\n") == printed([
-      `Put the train in order, all facing right. It can be done in 3 spins.`,
-      `Type the places to spin, as in 2-4 or 3, or else hint, check, undo or quit.`,
-      ` ___   ___   ___`,
-      `| 3 >-< 1 |-| 2 >`,
-      `_o_o___o_o___o_o_`,
-      ` (1)   (2)   (3)`,
-      "",
-      `Spin 1>  ___   ___   ___`,
-      `| 3 >-< 1 |-| 2 >`,
-      `_o_o___o_o___o_o_`,
-      ` (1)   (2)   (3)`,
-      "",
-      `Spin 3>  ___   ___   ___`,
-      `< 1 |-< 2 |-| 3 >`,
-      `_o_o___o_o___o_o_`,
-      ` (1)   (2)   (3)`,
-      "",
-      `Spin 8>  ___   ___   ___`,
-      `< 1 |-| 2 >-| 3 >`,
-      `_o_o___o_o___o_o_`,
-      ` (1)   (2)   (3)`,
-      "",
-      `Spin 7> Solved in 5 spins. It can be done in 3.`,
-      ` ___   ___   ___`,
-      `| 1 >-| 2 >-| 3 >`,
-      `_o_o___o_o___o_o_`,
-      ` (1)   (2)   (3)`,
-    ])
-    expect run_command("play -1", "1 1\nundo\n") == printed([
-      `Put the train in order, all facing right. It can be done in 1 spin.`,
-      `Type the places to spin, as in 2-4 or 3, or else hint, check, undo or quit.`,
+    expect run_command("play 3 -1 2", "1 1\n1-2 3 2-3 1 2\nundo\nundo\nquit\n")
+      == played("3 spins", [
+        ` ___   ___   ___`,
+        `| 3 >-< 1 |-| 2 >`,
+        `_o_o___o_o___o_o_`,
+        ` (1)   (2)   (3)`,
+        "",
+        `Spin 1>  ___   ___   ___`,
+        `| 3 >-< 1 |-| 2 >`,
+        `_o_o___o_o___o_o_`,
+        ` (1)   (2)   (3)`,
+        "",
+        `Spin 3>  ___   ___   ___`,
+        `< 1 |-< 2 |-| 3 >`,
+        `_o_o___o_o___o_o_`,
+        ` (1)   (2)   (3)`,
+        "",
+        `Spin 8>  ___   ___   ___`,
+        `< 1 |-| 2 >-| 3 >`,
+        `_o_o___o_o___o_o_`,
+        ` (1)   (2)   (3)`,
+        "",
+        `Spin 7> Solved in 5 spins. It can be done in 3.`,
+        ` ___   ___   ___`,
+        `| 1 >-| 2 >-| 3 >`,
+        `_o_o___o_o___o_o_`,
+        ` (1)   (2)   (3)`,
+      ])
+    expect run_command("play -1", "1 1\nundo\n") == played("1 spin", [
       ` ___`,
       `< 1 |`,
       `_o_o_`,
@@ -688,28 +700,28 @@ test "a game that's won by undo gets its verdict" with scenarios {
 
 test "an undo that leaves the train unsorted just draws it" with scenarios {
   with_tool(() => {
-    game = run_command("play 3 -1 2", "1-2 3 2-3 1 2\nundo\nquit\n")
-    expect game.exit_code == 1 and game.stderr == ""
-    expect game.stdout.lines() == [
-      `Put the train in order, all facing right. It can be done in 3 spins.`,
-      `Type the places to spin, as in 2-4 or 3, or else hint, check, undo or quit.`,
-      ` ___   ___   ___`,
-      `| 3 >-< 1 |-| 2 >`,
-      `_o_o___o_o___o_o_`,
-      ` (1)   (2)   (3)`,
-      "",
-      `Spin 1>  ___   ___   ___`,
-      `< 1 |-< 2 |-| 3 >`,
-      `_o_o___o_o___o_o_`,
-      ` (1)   (2)   (3)`,
-      "",
-      `Spin 6>  ___   ___   ___`,
-      `< 1 |-| 2 >-| 3 >`,
-      `_o_o___o_o___o_o_`,
-      ` (1)   (2)   (3)`,
-      "",
-      `Spin 5> To pick up from here, play -1 2 3`,
-    ]
+    expect run_command("play 3 -1 2", "1-2 3 2-3 1 2\nundo\nquit\n") == played(
+      "3 spins",
+      [
+        ` ___   ___   ___`,
+        `| 3 >-< 1 |-| 2 >`,
+        `_o_o___o_o___o_o_`,
+        ` (1)   (2)   (3)`,
+        "",
+        `Spin 1>  ___   ___   ___`,
+        `< 1 |-< 2 |-| 3 >`,
+        `_o_o___o_o___o_o_`,
+        ` (1)   (2)   (3)`,
+        "",
+        `Spin 6>  ___   ___   ___`,
+        `< 1 |-| 2 >-| 3 >`,
+        `_o_o___o_o___o_o_`,
+        ` (1)   (2)   (3)`,
+        "",
+        `Spin 5> To pick up from here, play -1 2 3`,
+      ],
+      exit_code: 1,
+    )
   })
 }
 
@@ -784,8 +796,7 @@ test "every command refuses a train that's incomplete or misspelled" with scenar
     expect run_command(command, "1 2 3 4 5 6 7 8 9 10 11 12 -12 99\n")
       == refused("carriage 12 is repeated")
     expect run_command(command) == refused("the train has no carriages")
-    expect run_command("{command} 1 two")
-      == refused("'two' isn't a carriage: write 3, or -3 if it faces backward")
+    expect run_command("{command} 1 two") == not_a_carriage("two")
   })
 }
 
@@ -799,21 +810,23 @@ test "a reader that goes away ends the tool with 141" with scenarios {
 
 test "a carriage's number can span chunks of the input" with scenarios {
   input = " ".repeat(65_535) + "-" + "0".repeat(each(0, 1, 150_000)) + "2 1"
-  with_tool(() => {
-    expect run_command("minimum", input) == CommandResult { stdout: "2\n" }
-  })
+  with_tool(() => { expect run_command("minimum", input) == printed(["2"]) })
 }
 
 const mark = "\u{feff}"
 
 test "a train or a spins file may begin with a byte-order mark" with scenarios {
   with_tool(() => {
-    expect run_command("minimum", "{mark}3 -1 2\r\n") == CommandResult { stdout: "3\n" }
+    expect run_command("minimum", "{mark}3 -1 2\r\n") == printed(["3"])
 
     write_file("attempt.txt", "{mark}1-2\r\n3\r\n2-3\r\n")
-    picture = " ___   ___   ___\n| 1 >-| 2 >-| 3 >\n_o_o___o_o___o_o_\n (1)   (2)   (3)\n"
-    expect run_command("check --spins-file attempt.txt 3 -1 2")
-      == CommandResult { stdout: "Solved in 3 spins, the fewest possible!\n{picture}" }
+    expect run_command("check --spins-file attempt.txt 3 -1 2") == printed([
+      `Solved in 3 spins, the fewest possible!`,
+      ` ___   ___   ___`,
+      `| 1 >-| 2 >-| 3 >`,
+      `_o_o___o_o___o_o_`,
+      ` (1)   (2)   (3)`,
+    ])
   })
 }
 
@@ -864,25 +877,21 @@ test "any other mark is refused, even at the start of a chunk" with scenarios {
   bytes = concat([before, word, each("", "\n")])
   with_tool(() => {
     for at in 0..bytes.size {
-      expect run_in_chunks("minimum", [bytes[..at], bytes[at..]])
-        == refused("'{word}' isn't a carriage: write 3, or -3 if it faces backward")
+      expect run_in_chunks("minimum", [bytes[..at], bytes[at..]]) == not_a_carriage(word)
     }
 
     write_file("attempt", bytes)
-    expect run_command("check 3 -1 2 --spins-file attempt")
-      == refused("'{word}' isn't a spin: write its first and last place, as in 2-4")
+    expect run_command("check 3 -1 2 --spins-file attempt") == refused(not_a_spin(word))
   })
 }
 
 test "a mark in an argument or on a later line is refused, and so is part of one" with scenarios {
   with_tool(() => {
-    not_a_carriage = refused("'{mark}-1' isn't a carriage: write 3, or -3 if it faces backward")
-    expect run_command("minimum {mark}-1") == not_a_carriage
-    expect run_command("minimum", "3\n{mark}-1 2\n") == not_a_carriage
-    expect run_command("check -1 --spins {mark}1")
-      == refused("'{mark}1' isn't a spin: write its first and last place, as in 2-4")
+    expect run_command("minimum {mark}-1") == not_a_carriage("{mark}-1")
+    expect run_command("minimum", "3\n{mark}-1 2\n") == not_a_carriage("{mark}-1")
+    expect run_command("check -1 --spins {mark}1") == refused(not_a_spin("{mark}1"))
     expect run_command("minimum", concat([mark.bytes[..each(1, 2)], "1"]))
-      == refused("'\u{fffd}1' isn't a carriage: write 3, or -3 if it faces backward")
+      == not_a_carriage("\u{fffd}1")
   })
 }
 
@@ -890,8 +899,7 @@ test "a train with semicolons between its carriages is refused in one short line
   input = List.filled_by(each(30, 100_000), at => "{at + 1}").join(";") + "\n"
   shown = "1;2;3;4;5;6;7;8;9;10;11;12;13;14;15;16;1..."
   with_tool(() => {
-    expect run_command("minimum", input)
-      == refused("'{shown}' isn't a carriage: write 3, or -3 if it faces backward")
+    expect run_command("minimum", input) == not_a_carriage(shown)
   })
 }
 
@@ -919,12 +927,9 @@ test "every message shows a word's first 40 characters" (pattern: Pattern, more:
     for size in [1, 39, 40, 41, 42 + Int(more)] {
       characters = List.filled_by(size, at => letters[pattern[at % pattern.size]])
       word = characters.join("")
-      message = "'{shown(characters)}' isn't a carriage: write 3, or -3 if it faces backward"
-      expect run_command("show 1 '{word}' 2") == refused(message)
-      expect run_command("show", "1 {word} 2") == refused(message)
-
-      advice = "write its first and last place, as in 2-4"
-      expect_spin_refused(word, "'{shown(characters)}' isn't a spin: {advice}")
+      expect run_command("show 1 '{word}' 2") == not_a_carriage(shown(characters))
+      expect run_command("show", "1 {word} 2") == not_a_carriage(shown(characters))
+      expect_spin_refused(word, not_a_spin(shown(characters)))
 
       digits: List<Text> = List.filled_by(size, at => if at < size - 1 { "0" } else { "3" })
       places = "whose places are 1 to 2"
@@ -943,7 +948,7 @@ test "a refusal is one line, whatever bytes the word has" with scenarios {
 
   with_tool(() => {
     expect run_command("minimum", List.filled(1000, character).join([]))
-      == refused("'{escaped.repeat(40)}...' isn't a carriage: write 3, or -3 if it faces backward")
+      == not_a_carriage("{escaped.repeat(40)}...")
   })
 }
 
