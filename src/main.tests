@@ -1,12 +1,11 @@
 // These tests run the real main on a simulated machine.
 import server/scenarios { CommandResult, HostProcess, run_command, start_command, write_file }
-import ./samples
 import ./search
 
-fn with_tool(scene: fn()) { scenarios.run(main, autostart: false, scene) }
+pub fn with_tool(scene: fn()) { scenarios.run(main, autostart: false, scene) }
 
 // A command printed just these lines, and nothing on standard error.
-fn printed(lines: [Str], exit_code: Int = 0) -> CommandResult {
+pub fn printed(lines: [Str], exit_code: Int = 0) -> CommandResult {
   CommandResult { exit_code, stdout: lines.join("\n") + "\n" }
 }
 
@@ -17,200 +16,29 @@ fn played(fewest: Str, lines: [Str], exit_code: Int = 0) -> CommandResult {
   printed([goal, how, lines.join("\n")], exit_code)
 }
 
-fn refused(message: Str) -> CommandResult {
+pub fn refused(message: Str) -> CommandResult {
   CommandResult { exit_code: 2, stderr: "turntable: {message}\n" }
 }
 
-fn not_a_carriage(word: Str) -> CommandResult {
+pub fn not_a_carriage(word: Str) -> CommandResult {
   refused("'{word}' isn't a carriage: write 3, or -3 if it faces backward")
 }
 
 // This is just the message, since a game says it too.
-fn not_a_spin(word: Str) -> Text {
+pub fn not_a_spin(word: Str) -> Text {
   "'{word}' isn't a spin: write its first and last place, as in 2-4"
 }
 
 // Returns the exit code and the first line of output.
-fn headline(arguments: Str) -> (Int, Text) {
+pub fn headline(arguments: Str) -> (Int, Text) {
   ran = run_command(arguments)
   (ran.exit_code, ran.stdout.cut('\n').0)
 }
 
 // Waits for a command to end, without closing its input.
-fn result_of(process: HostProcess) -> CommandResult? {
+pub fn result_of(process: HostProcess) -> CommandResult? {
   exit_code = try process.wait_for_exit(1m)
   CommandResult { exit_code, stdout: process.stdout(), stderr: process.stderr() }
-}
-
-test "show draws a train from its arguments or from standard input" with scenarios {
-  picture = printed([` ___   ___`, `< 2 |-| 1 >`, `_o_o___o_o_`, ` (1)   (2)`])
-  with_tool(() => {
-    expect run_command("show -2 1") == picture
-    expect run_command("show '-2, +1'") == picture
-    expect run_command("show", input: "-2\n1\n") == picture
-  })
-}
-
-test "minimum prints a number, or the sum behind it" with scenarios {
-  with_tool(() => {
-    expect run_command("minimum 1 2 3") == printed(["0"])
-    expect run_command("minimum 2 1") == printed(["3"])
-    fortress = "2 4 3 5 1 6 8 10 9 11 7 12 14 16 15 17 13"
-    expect run_command("minimum --explain {fortress}") == printed([
-      "  18  gaps, counting both ends",
-      "-  6  cycles",
-      "+  3  hurdles",
-      "+  1  fortress",
-      "= 16  fewest spins",
-    ])
-  })
-}
-
-test "hint draws the next spin" with scenarios {
-  with_tool(() => {
-    expect run_command("hint 1 -3 -2") == printed([
-      `Spin 2-3. That's the last one.`,
-      ` ___   ___   ___`,
-      `| 1 >-< 3 |-< 2 |`,
-      `_o_o___o_o___o_o_`,
-      `      \=========/`,
-      ` (1)   (2)   (3)`,
-    ])
-    expect run_command("hint 2 1").stdout.starts_with("Spin 1. Then it takes 2 more.\n")
-    expect run_command("hint 1 2") == printed(["The train is already in order."])
-  })
-}
-
-test "solve announces the minimum, lists the spins and draws each" with scenarios {
-  with_tool(() => {
-    expect run_command("solve -2 1") == printed([
-      `Fewest spins: 2`,
-      `2 1-2`,
-      "",
-      `Spin 1 of 2: 2`,
-      ` ___   ___`,
-      `< 2 |-| 1 >`,
-      `_o_o___o_o_`,
-      `      \===/`,
-      ` (1)   (2)`,
-      "",
-      `Spin 2 of 2: 1-2`,
-      ` ___   ___`,
-      `< 2 |-< 1 |`,
-      `_o_o___o_o_`,
-      `\=========/`,
-      ` (1)   (2)`,
-      "",
-      `In order:`,
-      ` ___   ___`,
-      `| 1 >-| 2 >`,
-      `_o_o___o_o_`,
-      ` (1)   (2)`,
-    ])
-    expect run_command("solve 1").stdout.starts_with("Fewest spins: 0\n\n\nIn order:\n")
-  })
-}
-
-test "a long train's hint and solution aren't drawn" with scenarios {
-  input = List.filled_by(23, at => "{at - 23}").join(" ")
-  with_tool(() => {
-    expect run_command("hint", input) == printed(["Spin 1-23. That's the last one."])
-    expect run_command("solve", input) == printed(["Fewest spins: 1", "1-23"])
-  })
-}
-
-test "check says how an attempt went, and exits with 1 unless it sorts the train" with scenarios {
-  with_tool(() => {
-    expect headline("check -2 1 --spins '2 1-2'") == (0, "Solved in 2 spins, the fewest possible!")
-    expect headline("check -2 1 --spins 1,1,2,1-2")
-      == (0, "Solved in 4 spins. It can be done in 2.")
-    expect headline("check -2 1 --spins 2")
-      == (1, "Not in order after 1 spin. It takes 1 more, on course for the minimum of 2.")
-    expect headline("check -2 1 --spins 1")
-      == (1, "Not in order after 1 spin. It takes 3 more, 2 over the minimum of 2.")
-    expect run_command("check -2 1 --spins 2").stdout.contains("\n< 2 |-< 1 |\n")
-  })
-}
-
-test "hint carries on from an attempt, which may be in a file" with scenarios {
-  with_tool(() => {
-    write_file("attempt", "2\n")
-    expect headline("hint -2 1 --spins 2") == (0, "Spin 1-2. That's the last one.")
-    expect headline("hint -2 1 --spins-file attempt") == (0, "Spin 1-2. That's the last one.")
-  })
-}
-
-test "show draws a long train in rows" with scenarios {
-  input = "5 -23 1 12 -7 18 -2 9 20 -14 3 -11 22 6 -16 10 -19 4 13 -21 8 -15 17\n"
-  with_tool(() => {
-    expect run_command("show", input) == printed([
-      ` ____   ____   ____   ____   ____   ____   ____   ____   ____   ____   ____`,
-      `|  5 >-< 23 |-|  1 >-| 12 >-<  7 |-| 18 >-<  2 |-|  9 >-| 20 >-< 14 |-|  3 >-`,
-      `_o__o___o__o___o__o___o__o___o__o___o__o___o__o___o__o___o__o___o__o___o__o__`,
-      `  (1)    (2)    (3)    (4)    (5)    (6)    (7)    (8)    (9)   (10)   (11)`,
-      "",
-      ` ____   ____   ____   ____   ____   ____   ____   ____   ____   ____   ____`,
-      `< 11 |-| 22 >-|  6 >-< 16 |-| 10 >-< 19 |-|  4 >-| 13 >-< 21 |-|  8 >-< 15 |-`,
-      `_o__o___o__o___o__o___o__o___o__o___o__o___o__o___o__o___o__o___o__o___o__o__`,
-      ` (12)   (13)   (14)   (15)   (16)   (17)   (18)   (19)   (20)   (21)   (22)`,
-      "",
-      ` ____`,
-      `| 17 >`,
-      `_o__o_`,
-      ` (23)`,
-    ])
-  })
-}
-
-test "hint prefers the easy turn that's nearest the front" with scenarios {
-  with_tool(() => {
-    expect run_command("hint -1 5 -2 -6 -3 7 -4") == printed([
-      `Spin 1. Then it takes 6 more.`,
-      ` ___   ___   ___   ___   ___   ___   ___`,
-      `< 1 |-| 5 >-< 2 |-< 6 |-< 3 |-| 7 >-< 4 |`,
-      `_o_o___o_o___o_o___o_o___o_o___o_o___o_o_`,
-      `\===/`,
-      ` (1)   (2)   (3)   (4)   (5)   (6)   (7)`,
-    ])
-    expect run_command("hint", "-3 1 -4 2 -5 -6 -7\n") == printed([
-      `Spin 5. Then it takes 6 more.`,
-      ` ___   ___   ___   ___   ___   ___   ___`,
-      `< 3 |-| 1 >-< 4 |-| 2 >-< 5 |-< 6 |-< 7 |`,
-      `_o_o___o_o___o_o___o_o___o_o___o_o___o_o_`,
-      `                        \===/`,
-      ` (1)   (2)   (3)   (4)   (5)   (6)   (7)`,
-    ])
-  })
-}
-
-test "hint passes over an easy turn that would waste a spin" with scenarios {
-  with_tool(() => {
-    expect run_command("hint -3 -2 -1") == printed([
-      `Spin 1-3. That's the last one.`,
-      ` ___   ___   ___`,
-      `< 3 |-< 2 |-< 1 |`,
-      `_o_o___o_o___o_o_`,
-      `\===============/`,
-      ` (1)   (2)   (3)`,
-    ])
-  })
-}
-
-test "the easy turn goes by the train that an attempt leaves" with scenarios {
-  with_tool(() => {
-    expect run_command("hint -2 7 4 -6 -5 3 -1 --spins 3-6") == printed([
-      `Spin 3. Then it takes 5 more.`,
-      ` ___   ___   ___   ___   ___   ___   ___`,
-      `< 2 |-| 7 >-< 3 |-| 5 >-| 6 >-< 4 |-< 1 |`,
-      `_o_o___o_o___o_o___o_o___o_o___o_o___o_o_`,
-      `            \===/`,
-      ` (1)   (2)   (3)   (4)   (5)   (6)   (7)`,
-    ])
-
-    write_file("attempt", "3-6\n")
-    expect run_command("hint -2 7 4 -6 -5 3 -1 --spins-file attempt")
-      == run_command("hint -2 7 -3 5 6 -4 -1")
-  })
 }
 
 test "the easy turn goes by a game's spins and undos" with scenarios {
@@ -259,92 +87,6 @@ test "the easy turn goes by a game's spins and undos" with scenarios {
         `_o_o___o_o___o_o___o_o_`,
         ` (1)   (2)   (3)   (4)`,
       ])
-  })
-}
-
-test "the easy turn is hinted at 22 carriages, but not at 23" with scenarios {
-  front = "3 -1 2 4 5 6 7 8 9 10 11 12 13 14 15 16 17 18 19 20 21"
-  with_tool(() => {
-    expect run_command("hint {front} -22") == printed([
-      `Spin 22. Then it takes 3 more.`,
-      ` ____   ____   ____   ____   ____   ____   ____   ____   ____   ____   ____`,
-      `|  3 >-<  1 |-|  2 >-|  4 >-|  5 >-|  6 >-|  7 >-|  8 >-|  9 >-| 10 >-| 11 >-`,
-      `_o__o___o__o___o__o___o__o___o__o___o__o___o__o___o__o___o__o___o__o___o__o__`,
-      `  (1)    (2)    (3)    (4)    (5)    (6)    (7)    (8)    (9)   (10)   (11)`,
-      "",
-      ` ____   ____   ____   ____   ____   ____   ____   ____   ____   ____   ____`,
-      `| 12 >-| 13 >-| 14 >-| 15 >-| 16 >-| 17 >-| 18 >-| 19 >-| 20 >-| 21 >-< 22 |`,
-      `_o__o___o__o___o__o___o__o___o__o___o__o___o__o___o__o___o__o___o__o___o__o_`,
-      `                                                                      \====/`,
-      ` (12)   (13)   (14)   (15)   (16)   (17)   (18)   (19)   (20)   (21)   (22)`,
-    ])
-    expect run_command("hint {front} 22 -23") == printed(["Spin 1-2. Then it takes 3 more."])
-  })
-}
-
-test "a backward carriage away from its own place is no easy turn" with scenarios {
-  with_tool(() => {
-    expect run_command("hint 1 4 -2 3 5") == printed([
-      `Spin 2-3. Then it takes 2 more.`,
-      ` ___   ___   ___   ___   ___`,
-      `| 1 >-| 4 >-< 2 |-| 3 >-| 5 >`,
-      `_o_o___o_o___o_o___o_o___o_o_`,
-      `      \=========/`,
-      ` (1)   (2)   (3)   (4)   (5)`,
-    ])
-  })
-}
-
-test "solve doesn't put the easy turn first" with scenarios {
-  with_tool(() => {
-    expect run_command("solve -2 -1 3 -4") == printed([
-      `Fewest spins: 2`,
-      `1-2 4`,
-      "",
-      `Spin 1 of 2: 1-2`,
-      ` ___   ___   ___   ___`,
-      `< 2 |-< 1 |-| 3 >-< 4 |`,
-      `_o_o___o_o___o_o___o_o_`,
-      `\=========/`,
-      ` (1)   (2)   (3)   (4)`,
-      "",
-      `Spin 2 of 2: 4`,
-      ` ___   ___   ___   ___`,
-      `| 1 >-| 2 >-| 3 >-< 4 |`,
-      `_o_o___o_o___o_o___o_o_`,
-      `                  \===/`,
-      ` (1)   (2)   (3)   (4)`,
-      "",
-      `In order:`,
-      ` ___   ___   ___   ___`,
-      `| 1 >-| 2 >-| 3 >-| 4 >`,
-      `_o_o___o_o___o_o___o_o_`,
-      ` (1)   (2)   (3)   (4)`,
-    ])
-  })
-}
-
-type Place = Int where 1 <= it <= 4
-
-test "a train gets the same hint however it was reached" (seed: Int, moves: List<(Place, Place)>)
-    with scenarios {
-  // No move touches the last carriage, so the game can't end before the hint.
-  start = samples.train_of(samples.random_train(seed, 4, 0.5).carriages + [-5])
-  spins = moves.map(((one, other)) => Spin { start: min(one, other) - 1, end: max(one, other) })
-  (train, attempt) = (notation.train_text(start), notation.spins_text(spins))
-  reached = notation.train_text(start.after(spins))
-  with_tool(() => {
-    answer = run_command("hint {reached}")
-    expect answer.stdout.starts_with("Spin ")
-
-    write_file("attempt", attempt)
-    expect run_command("hint {train} --spins '{attempt}'") == answer
-    expect run_command("hint --spins-file attempt", train) == answer
-
-    game = run_command("play {train}", "hint\n{attempt}\n4-5\nhint\nundo\nhint\n")
-    prompt = "\nSpin {spins.size + 1}> "
-    farewell = "\nTo pick up from here, play {reached}\n"
-    expect game.stdout.ends_with("{prompt}{answer.stdout}{prompt}{farewell}")
   })
 }
 
@@ -596,18 +338,6 @@ test "the help has the options for dealing to order" with scenarios {
     help = run_command("{each("deal", "play")} --help").stdout
     expect help.contains("--fewest K") and help.contains("--obstacle NAME")
     expect help.contains("none, hurdle, fortress")
-  })
-}
-
-test "check accepts what solve prints for what deal deals" with scenarios {
-  level = each(Level.all)
-  with_tool(() => {
-    train = run_command("deal -n 40 --seed 5 --level {level.name}").stdout
-    minimum = run_command("minimum", train).stdout.trim()
-    solution = run_command("solve", train).stdout.lines()
-    expect solution[0] == "Fewest spins: {minimum}"
-    expect run_command("check --spins '{solution[1]}'", train)
-      == printed(["Solved in {minimum} spins, the fewest possible!"])
   })
 }
 
