@@ -16,6 +16,21 @@ test "check says how an attempt went, and exits with 1 unless it sorts the train
   })
 }
 
+test "check draws the train that an attempt leaves" with scenarios {
+  with_tool(() => {
+    expect run_command("check 4 -2 5 1 -3 --spins '2-4, 1'") == printed(
+      [
+        `Not in order after 2 spins. It takes 5 more, 2 over the minimum of 5.`,
+        ` ___   ___   ___   ___   ___`,
+        `< 4 |-< 1 |-< 5 |-| 2 >-< 3 |`,
+        `_o_o___o_o___o_o___o_o___o_o_`,
+        ` (1)   (2)   (3)   (4)   (5)`,
+      ],
+      exit_code: 1,
+    )
+  })
+}
+
 test "check accepts what solve prints for what deal deals" with scenarios {
   level = each(Level.all)
   with_tool(() => {

@@ -1,6 +1,6 @@
 // The `deal` command, and the options for dealing that `play` shares with it.
 import server/scenarios { CommandResult, run_command, start_command }
-import ../main { refused, result_of, with_tool }
+import ../main { printed, refused, result_of, with_tool }
 
 test "deal names a seed that deals the same puzzle again" with scenarios {
   with_tool(() => {
@@ -11,6 +11,14 @@ test "deal names a seed that deals the same puzzle again" with scenarios {
       == CommandResult { stdout: first.stdout }
     expect run_command("deal -n 20 --level hard").stdout != first.stdout
     expect run_command("deal -n 1").exit_code == 2
+  })
+}
+
+test "a seed that a player wrote down keeps its puzzle" with scenarios {
+  with_tool(() => {
+    expect run_command("deal -n 10 --level hard --seed 7") == printed(["2 9 4 1 5 6 10 7 3 8"])
+    expect run_command("deal -n 20 --fewest 17 --obstacle fortress --seed 3")
+      == printed(["-20 -15 -19 -17 -18 -16 -14 -12 -10 -11 -9 -13 -8 -2 -7 -4 -6 -5 -3 -1"])
   })
 }
 

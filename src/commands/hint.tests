@@ -25,6 +25,7 @@ test "hint carries on from an attempt, which may be in a file" with scenarios {
     write_file("attempt", "2\n")
     expect headline("hint -2 1 --spins 2") == (0, "Spin 1-2. That's the last one.")
     expect headline("hint -2 1 --spins-file attempt") == (0, "Spin 1-2. That's the last one.")
+    expect run_command("hint 2 1 --spins '1-2 1 2'") == printed(["The train is already in order."])
   })
 }
 

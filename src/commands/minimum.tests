@@ -16,3 +16,16 @@ test "minimum prints a number, or the sum behind it" with scenarios {
     ])
   })
 }
+
+test "a fortress whose carriages all face backward still costs its extra spin" with scenarios {
+  with_tool(() => {
+    fortress = "-20 -15 -19 -17 -18 -16 -14 -12 -10 -11 -9 -13 -8 -2 -7 -4 -6 -5 -3 -1\n"
+    expect run_command("minimum --explain", fortress) == printed([
+      `  21  gaps, counting both ends`,
+      `-  8  cycles`,
+      `+  3  hurdles`,
+      `+  1  fortress`,
+      `= 17  fewest spins`,
+    ])
+  })
+}

@@ -75,6 +75,41 @@ test "the one puzzle of 2 carriages with a hurdle is dealt and played like any o
   })
 }
 
+test "a game answers undo, a mistake, a spin, check, help and the end of input" with scenarios {
+  with_tool(() => {
+    expect run_command("play 3 -1 2", "undo\n1 4\n1\ncheck\nhelp\n") == played(
+      "3 spins",
+      [
+        ` ___   ___   ___`,
+        `| 3 >-< 1 |-| 2 >`,
+        `_o_o___o_o___o_o_`,
+        ` (1)   (2)   (3)`,
+        "",
+        `Spin 1> There's nothing to undo.`,
+        "",
+        `Spin 1> Sorry, the spin 4 is off the train, whose places are 1 to 3.`,
+        "",
+        `Spin 1>  ___   ___   ___`,
+        `< 3 |-< 1 |-| 2 >`,
+        `_o_o___o_o___o_o_`,
+        ` (1)   (2)   (3)`,
+        "",
+        `Spin 2> Not in order after 1 spin. It takes 3 more, 1 over the minimum of 3.`,
+        ` ___   ___   ___`,
+        `< 3 |-< 1 |-| 2 >`,
+        `_o_o___o_o___o_o_`,
+        ` (1)   (2)   (3)`,
+        "",
+        `Spin 2> Type the places to spin, as in 2-4 or 3, or else hint, check, undo or quit.`,
+        "",
+        `Spin 2> `,
+        `To pick up from here, play -3 -1 2`,
+      ],
+      exit_code: 1,
+    )
+  })
+}
+
 test "the easy turn goes by a game's spins and undos" with scenarios {
   with_tool(() => {
     expect run_command("play -2 -1 3 -4", "hint\n4\nhint\nundo\nhint\n4 1-2\n")

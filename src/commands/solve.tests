@@ -32,6 +32,42 @@ test "solve announces the minimum, lists the spins and draws each" with scenario
   })
 }
 
+test "solve draws the spins that clear a hurdle" with scenarios {
+  with_tool(() => {
+    expect run_command("solve 3,2,1") == printed([
+      `Fewest spins: 3`,
+      `1-2 2-3 1-2`,
+      "",
+      `Spin 1 of 3: 1-2`,
+      ` ___   ___   ___`,
+      `| 3 >-| 2 >-| 1 >`,
+      `_o_o___o_o___o_o_`,
+      `\=========/`,
+      ` (1)   (2)   (3)`,
+      "",
+      `Spin 2 of 3: 2-3`,
+      ` ___   ___   ___`,
+      `< 2 |-< 3 |-| 1 >`,
+      `_o_o___o_o___o_o_`,
+      `      \=========/`,
+      ` (1)   (2)   (3)`,
+      "",
+      `Spin 3 of 3: 1-2`,
+      ` ___   ___   ___`,
+      `< 2 |-< 1 |-| 3 >`,
+      `_o_o___o_o___o_o_`,
+      `\=========/`,
+      ` (1)   (2)   (3)`,
+      "",
+      `In order:`,
+      ` ___   ___   ___`,
+      `| 1 >-| 2 >-| 3 >`,
+      `_o_o___o_o___o_o_`,
+      ` (1)   (2)   (3)`,
+    ])
+  })
+}
+
 test "solve doesn't put the easy turn first" with scenarios {
   with_tool(() => {
     expect run_command("solve -2 -1 3 -4") == printed([
