@@ -1,4 +1,5 @@
 import ./drawing
+import ./plain_game { History }
 import ./samples { random_train, train_of }
 import ./search
 
@@ -54,9 +55,9 @@ type Choice = Int where 0 <= it < 6
 type Line = spin(Choice) | two_spins(Choice, Choice) | mistyped(Choice) | undo | hint | check
 
 test "a game shows the train and the counts that a plain history gives" (lines: List<Line>) {
-  names = ["1", "1-2", "1-3", "2", "2-3", "3"]  // This is the order of search.neighbors.
+  names = search.spin_names(3)
   fewest = search.fewest_spins(3)
-  var game = Game(train_of([3, -1, 2])), history: List<List<i32>> = [[3, -1, 2]]
+  var game = Game(train_of([3, -1, 2])), history = History([3, -1, 2])
   for line in lines {
     (typed, made): (Text, List<Choice>) = match line {
       :spin(one) => (names[one], [one])
@@ -67,18 +68,15 @@ test "a game shows the train and the counts that a plain history gives" (lines: 
       :check => ("check", [])
     }
 
-    for choice in made {
-      history.push(search.neighbors(history[history.size - 1])[choice])
-    }
-
-    if line is :undo and history.size > 1 { _ = history.pop() }
-    (row, spin_count) = (history[history.size - 1], history.size - 1)
+    for choice in made { history.spin(choice) }
+    if line is :undo { history.undo() }
+    (row, spin_count) = (history.row(), history.spin_count())
 
     reply = game.reply_to(typed)
     if not made.is_empty() { expect reply.ends_with(drawing.draw(train_of(row))) }
     if line is :hint { expect reply == messages.hint(train_of(row)) }
     expect game.prompt() == "\nSpin {spin_count + 1}> "
-    expect game.is_over() == (row == [1, 2, 3])
+    expect game.is_over() == history.is_in_order()
     expect game.reply_to("check") == messages.outcome(Verdict {
       reached: train_of(row),
       is_solved: fewest[row] == 0,

@@ -21,7 +21,7 @@ test outcome {
 
 test "the counts agree with exhaustive search, for any two spins of any train of 3" {
   fewest = search.fewest_spins(3)
-  all_spins = parse_spins("1 1-2 1-3 2 2-3 3", 3)  // This is the order of search.neighbors.
+  all_spins = parse_spins(search.spin_names(3).join(" "), 3)
   for row, at_first in fewest {
     for one, between in search.neighbors(row) {
       for other, reached in search.neighbors(between) {

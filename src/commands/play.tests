@@ -2,6 +2,7 @@
 import server/scenarios { CommandResult, run_command }
 import ../dealer { Level }
 import ../main { headline, printed, refused, with_tool }
+import ../plain_game { History }
 import ../search
 
 // A game opened by announcing this minimum, and then printed just these lines.
@@ -259,12 +260,12 @@ type Turn = spins(List<SpinOfTwo>) | undo | hint | check | mistyped
 // With two carriages, a line often passes through the sorted train, so an undo can win.
 test "a game has one verdict of solved if it ends in order, and otherwise none" (turns: List<Turn>)
     with scenarios {
-  names = ["1", "1-2", "2"]  // This is the order of search.neighbors.
+  names = search.spin_names(2)
   with_tool(
     () => for start, fewest in search.fewest_spins(2) {
-      var history: List<List<i32>> = [start], typed = ""
+      var history = History(start), typed = ""
       for turn in turns {
-        if history[history.size - 1] == [1, 2] { break }
+        if history.is_in_order() { break }
         typed.add(match turn {
           :spins(made) => made.map(choice => names[choice]).join(" ") + "\n"
           :undo => "undo\n"
@@ -273,18 +274,16 @@ test "a game has one verdict of solved if it ends in order, and otherwise none" 
           :mistyped => "1 3\n"
         })
 
-        if turn is :undo and history.size > 1 { _ = history.pop() }
+        if turn is :undo { history.undo() }
         if turn is :spins(made) {
-          for choice in made {
-            history.push(search.neighbors(history[history.size - 1])[choice])
-          }
+          for choice in made { history.spin(choice) }
         }
       }
 
       // A game that has been won mustn't answer the `check`.
       game = run_command("play {start[0]} {start[1]}", typed + "check\n")
-      if history[history.size - 1] == [1, 2] {
-        count = history.size - 1
+      if history.is_in_order() {
+        count = history.spin_count()
         rest = if count == fewest {
           ", the fewest possible!"
         } else {
