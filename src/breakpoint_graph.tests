@@ -3,7 +3,7 @@ import ./samples { handmade, nested_train, patchwork_train, random_train, train_
 import ./search
 import ./textbook
 
-type ShortSize = Int where 1 <= it <= 30
+type SizeUpTo30 = Int where 1 <= it <= 30
 
 test "each gap of a sorted train is a cycle of its own" {
   expect Graph(train_of([1, 2, 3])).cycle_count == 4
@@ -11,7 +11,7 @@ test "each gap of a sorted train is a cycle of its own" {
   expect Graph(train_of([2, 1])).cycle_count == 1
 }
 
-test "the cycles are the textbook's" (seed: Int, size: ShortSize) {
+test "the cycles are the textbook's" (seed: Int, size: SizeUpTo30) {
   train = random_train(seed, size, 0.5)
   expect Graph(train).cycle_count == textbook.cycle_count(train.carriages)
 }
@@ -32,14 +32,14 @@ test "hurdles side by side, one inside another, and behind a component that prot
   expect hurdle_counts(train_of([2, 4, 3, 5, 1, 6, 8, 7, 9, 11, 10])) == (3, 1)
 }
 
-type BlockCount = Int where 0 <= it <= 12
+type BlocksUpTo12 = Int where 0 <= it <= 12
 
-test "the hurdles of a shuffled train are the textbook's" (seed: Int, size: ShortSize) {
+test "the hurdles of a shuffled train are the textbook's" (seed: Int, size: SizeUpTo30) {
   train = random_train(seed, size, 0.05)
   expect hurdle_counts(train) == textbook.hurdle_counts(train.carriages)
 }
 
-test "the hurdles of a nested train are the textbook's" (seed: Int, block_count: BlockCount) {
+test "the hurdles of a nested train are the textbook's" (seed: Int, block_count: BlocksUpTo12) {
   train = nested_train(seed, block_count)
   expect hurdle_counts(train) == textbook.hurdle_counts(train.carriages)
 }
@@ -77,7 +77,7 @@ test "the best spin of a handmade train lowers its minimum by exactly one" {
 
 test "the best spin of a nested train lowers its minimum by exactly one" (
   seed: Int,
-  block_count: BlockCount,
+  block_count: BlocksUpTo12,
 ) {
   expect is_one_more_than_best_neighbor(nested_train(seed, block_count))
 }
@@ -100,9 +100,12 @@ test "each hurdle and superhurdle is where the plain graph has it" {
   }
 }
 
-type FewParts = Int where 1 <= it <= 4
+type PartsUpTo4 = Int where 1 <= it <= 4
 
-test "a long train has the plain graph, in any number of parts" (seed: Int, part_count: FewParts) {
+test "a long train has the plain graph, in any number of parts" (
+  seed: Int,
+  part_count: PartsUpTo4,
+) {
   set_time_limit(120s)
   train = patchwork_train(seed, 3000)
   expect Graph.in_parts(train, part_count).is_plain_graph_of(train)

@@ -1,12 +1,12 @@
 import ./breakpoint_graph { Graph }
 
-type ShortSize = Int where 2 <= it <= 30
+type PuzzleSizeUpTo30 = Int where 2 <= it <= 30
 
-test "an easy puzzle takes one to three spins" (size: ShortSize, seed: Int) {
+test "an easy puzzle takes one to three spins" (size: PuzzleSizeUpTo30, seed: Int) {
   expect 1 <= Graph(deal(size, :easy, seed)).minimum() <= 3
 }
 
-test "a hard puzzle has a hurdle" (size: ShortSize, seed: Int) {
+test "a hard puzzle has a hurdle" (size: PuzzleSizeUpTo30, seed: Int) {
   expect Graph(deal(size, :hard, seed)).hurdles.count >= 1
 }
 

@@ -2,23 +2,23 @@ import ./samples { nested_train, random_train, train_of }
 import ./solver { minimum }
 import ./textbook { cycle_count, hurdle_counts }
 
-type ShortSize = Int where 1 <= it <= 12
+type CountUpTo12 = Int where 1 <= it <= 12
 
-test "a loose knot is one cycle with no hurdle" (size: ShortSize, seed: Int) {
+test "a loose knot is one cycle with no hurdle" (size: CountUpTo12, seed: Int) {
   var rng = random.new(seed)
   row = loose(size, edit rng)
   expect row.size == size and cycle_count(row) == 1 and hurdle_counts(row) == (0, 0)
 }
 
-test "a stuck knot is one cycle that's a hurdle" (pairs: ShortSize, seed: Int) {
+test "a stuck knot is one cycle that's a hurdle" (pairs: CountUpTo12, seed: Int) {
   var rng = random.new(seed)
   row = stuck(2 * pairs, edit rng)
   expect row.size == 2 * pairs and cycle_count(row) == 1 and hurdle_counts(row) == (1, 0)
 }
 
 test "rows that are put together keep their cycles" (
-  size: ShortSize,
-  blocks: ShortSize,
+  size: CountUpTo12,
+  blocks: CountUpTo12,
   seed: Int,
 ) {
   var rng = random.new(seed)
@@ -35,7 +35,7 @@ test "a row is turned around inside a carriage that faces backward" {
   expect nested([-1], [2, -1], edit rng) == [-4, 2, -3, -1]
 }
 
-test "stretching keeps the minimum and the hurdles" (blocks: ShortSize, extra: u8, seed: Int) {
+test "stretching keeps the minimum and the hurdles" (blocks: CountUpTo12, extra: u8, seed: Int) {
   var rng = random.new(seed)
   train = nested_train(seed, blocks)
   row = stretched(train.carriages, train.size() + extra, edit rng)

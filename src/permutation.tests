@@ -1,10 +1,10 @@
 import ./samples { random_train }
 
-type TestSize = Int where 1 <= it <= 1000
+type SizeUpTo1000 = Int where 1 <= it <= 1000
 
 test "the inverse undoes the row, in any number of parts" (
   seed: Int,
-  size: TestSize,
+  size: SizeUpTo1000,
   part_count: PartCount,
 ) {
   row = random_train(seed, size, 0.5).carriages

@@ -2,8 +2,8 @@ import ./plain_solver
 import ./samples { handmade, nested_train, patchwork_train, random_train, train_of }
 import ./search
 
-type ShortSize = Int where 1 <= it <= 60
-type BlockCount = Int where 0 <= it <= 30
+type SizeUpTo60 = Int where 1 <= it <= 60
+type BlocksUpTo30 = Int where 0 <= it <= 30
 
 // It has to be by the plain solver's spins, too.
 fn sorts_in(train: Train, spin_count: Int) -> Bool {
@@ -79,12 +79,12 @@ test "handmade fortresses and near misses are solved in the spins worked out by 
   for example in handmade() { expect sorts_in(example.train, example.minimum) }
 }
 
-test "a shuffled train is solved" (seed: Int, size: ShortSize, mostly_forward: Bool) {
+test "a shuffled train is solved" (seed: Int, size: SizeUpTo60, mostly_forward: Bool) {
   train = random_train(seed, size, if mostly_forward { 0.05 } else { 0.5 })
   expect sorts_in(train, minimum(train))
 }
 
-test "a nested train is solved" (seed: Int, block_count: BlockCount) {
+test "a nested train is solved" (seed: Int, block_count: BlocksUpTo30) {
   train = nested_train(seed, block_count)
   expect sorts_in(train, minimum(train))
 }
@@ -126,7 +126,7 @@ test "hints alone sort handmade fortresses and near misses in the spins worked o
   for example in handmade() { expect hints_sort_in(example.train, example.minimum) }
 }
 
-test "hints alone sort a nested train in its minimum" (seed: Int, block_count: BlockCount) {
+test "hints alone sort a nested train in its minimum" (seed: Int, block_count: BlocksUpTo30) {
   train = nested_train(seed, block_count)
   expect hints_sort_in(train, minimum(train))
 }

@@ -43,10 +43,10 @@ test "every request is met, by the textbook's definitions" {
   }
 }
 
-type MediumSize = Int where 2 <= it <= 400
+type PuzzleSizeUpTo400 = Int where 2 <= it <= 400
 
 test "any seed deals a puzzle that's solved in the spins that were asked for" (
-  size: MediumSize,
+  size: PuzzleSizeUpTo400,
   choice: u16,
   seed: Int,
 ) {
