@@ -2,6 +2,7 @@
 # Runs the built program on trains as long as SPEC.md speaks of, and gives each command 5 seconds.
 # That takes the optimized build, so run it by `stet test --thorough --scripts`.
 set -eu
+. "$(dirname "$0")/helpers.sh"
 
 # Some callers capture both outputs, so a timeout is reported on a copy of standard error.
 exec 3>&2
@@ -10,10 +11,6 @@ turntable() {
   timeout 5 "$PROGRAM" "$@" || code=$?
   if [ $code = 124 ]; then echo "'$*' took over 5 s. Without --thorough, that's expected." >&3; fi
   return $code
-}
-
-expect_equal() {
-  [ "$1" = "$2" ] || { echo "expected '$2', but got '$1'"; exit 1; }
 }
 
 # Prints this many towers side by side. An odd number k of them is a fortress that takes 5k + 1 spins.
@@ -102,18 +99,26 @@ towers 166667 | turntable hint | grep -q 'Then it takes 833335 more'
 nest 333334 | turntable hint | grep -q 'Then it takes 666669 more'
 
 # However the cores share out a long train, its first fault is the one that's named.
-refusal() {
+run_with_words() {
   { seq 500000; echo "$1"; seq 500002 999999; echo "$2"; } > train
-  turntable minimum < train 2>&1
+  run turntable minimum < train
 }
 
-expect_equal "$(refusal -7 9)" "turntable: carriage 7 is repeated"
-expect_equal "$(refusal 500001 1000001)" "turntable: carriage 1000000 is missing"
-refusal x y | grep -q "'x' isn't a carriage"
-expect_equal "$(refusal "$(seq -s ';' 100000)" y)" \
-  "turntable: '1;2;3;4;5;6;7;8;9;10;11;12;13;14;15;16;1...' isn't a carriage: write 3, or -3 if it faces backward"
+expect_not_a_carriage() {
+  expect_refused "'$1' isn't a carriage: write 3, or -3 if it faces backward"
+}
+
+run_with_words -7 9
+expect_refused "carriage 7 is repeated"
+run_with_words 500001 1000001
+expect_refused "carriage 1000000 is missing"
+run_with_words x y
+expect_not_a_carriage x
+run_with_words "$(seq -s ';' 100000)" y
+expect_not_a_carriage '1;2;3;4;5;6;7;8;9;10;11;12;13;14;15;16;1...'
 
 # Only the very start of a long train may have a byte-order mark.
 mark=$(printf '\357\273\277')
 expect_equal "$({ printf %s "$mark"; towers 166667; } | turntable minimum)" 833336
-refusal "${mark}500001" 1000000 | grep -qF "'${mark}500001' isn't a carriage"
+run_with_words "${mark}500001" 1000000
+expect_not_a_carriage "${mark}500001"

@@ -1,37 +1,25 @@
 #!/bin/sh
 # Tests the output and exit codes of the built program, $PROGRAM. It runs in an empty folder.
 set -eu
+. "$(dirname "$0")/helpers.sh"
 
-# Runs a command, saves what it prints in the files out and err, and checks its exit code.
-expect_exit() {
-  expected_code=$1
-  shift
-  code=0
-  "$@" > out 2> err || code=$?
-  if [ "$code" != "$expected_code" ]; then
-    echo "$*: expected exit code $expected_code, but got $code: $(cat err)"
-    exit 1
-  fi
-}
+run "$PROGRAM" show 3 -1 2
+expect_exit 0
+expect_printed '| 3 >-< 1 |-| 2 >'
 
-expect_text() {
-  grep -qF -- "$2" "$1" || { echo "expected '$2' in $1, but got: $(cat "$1")"; exit 1; }
-}
+run "$PROGRAM" show 1 3
+expect_refused 'carriage 2 is missing'
 
-expect_exit 0 "$PROGRAM" show 3 -1 2
-expect_text out '| 3 >-< 1 |-| 2 >'
+run "$PROGRAM" check 3 -1 2 --spins 1-2
+expect_exit 1
+expect_printed 'Not in order after 1 spin'
 
-expect_exit 2 "$PROGRAM" show 1 3
-expect_text err 'carriage 2 is missing'
-
-expect_exit 1 "$PROGRAM" check 3 -1 2 --spins 1-2
-expect_text out 'Not in order after 1 spin'
+to_full_disk() { "$PROGRAM" "$@" < /dev/null > /dev/full; }
 
 # Whatever would have been printed, losing it gets the same message and exit code.
 expect_lost() {
-  expect_exit 3 sh -c '"$PROGRAM" "$@" < /dev/null > /dev/full' sh "$@"
-  [ "$(cat err)" = 'turntable: the output is incomplete: "standard output": the disk is full' ] \
-    || { echo "$*: lost its output, and said: $(cat err)"; exit 1; }
+  run to_full_disk "$@"
+  expect_error 3 'the output is incomplete: "standard output": the disk is full'
 }
 
 if [ -w /dev/full ]; then
@@ -49,5 +37,6 @@ if [ -w /dev/full ]; then
   done
 fi
 
-expect_exit 0 "$PROGRAM" --help
-expect_text out usage
+run "$PROGRAM" --help
+expect_exit 0
+expect_printed usage
