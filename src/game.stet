@@ -1,6 +1,6 @@
 // A game at the prompt, which answers one line at a time.
 import printf
-import ./messages
+import ./messages { Reply }
 import ./notation
 import ./referee { Verdict }
 import ./solver
@@ -12,9 +12,6 @@ const instructions = "Type the places to spin, as in 2-4 or 3, or else hint, che
 pub type Game { start: Train, spins: List<Spin> = [], has_quit: Bool = false }
   claim @spins.all(spin => spin.end <= @start.carriages.size)
   claim every method { @start == old @start }
-
-// What the game says, and any train to draw below that. It may be too long to draw into the text.
-pub data Reply { text: Text = "", drawn: Train? = none }
 
 pub fn Game.new(start: Train) -> Game {
   claim result.start == start and result.spins.is_empty() and not result.has_quit
@@ -33,7 +30,7 @@ pub fn Game.opening(self) -> Reply {
   Reply { text, drawn: @start }
 }
 
-pub fn Game.prompt(self) -> Text { "\nSpin {@spins.size + 1}> " }
+pub fn Game.prompt(self) -> Reply { Reply { text: "\nSpin {@spins.size + 1}> " } }
 
 pub spec fn Game.is_won(self) -> Bool { is_in_order(replayed(@start.row(), @spins)) }
 
@@ -67,7 +64,10 @@ pub fn Game.answer(edit self, line: Str) -> Reply {
 
   match line.trim() {
     "" | "help" => Reply { text: instructions }
-    "hint" => Reply { text: messages.hint(@train()) }
+    "hint" => {
+      train = @train()
+      messages.hint(messages.illustration(train), solver.hint(train))
+    }
     "check" => @outcome()
     "undo" => if @spins.pop() is none {
       Reply { text: "There's nothing to undo.\n" }
@@ -95,10 +95,10 @@ fn Game.make_spins(edit self, line: Str) -> Reply {
 // The reply to a spin or an undo, since either can win the game.
 fn Game.after_move(self) -> Reply {
   train = @train()
-  if train.is_sorted() { @outcome() } else { Reply { drawn: train } }
+  if train.is_sorted() { @outcome() } else { messages.picture(train) }
 }
 
-fn Game.outcome(self) -> Reply { Reply { text: messages.outcome(@verdict()) } }
+fn Game.outcome(self) -> Reply { messages.outcome(@verdict()) }
 
 fn Game.train(self) -> Train { @start.after(@spins) }
 

@@ -3,11 +3,14 @@ import ./plain_game { History }
 import ./samples { random_train, train_of }
 import ./search
 
-// All that the player sees after typing this line.
-fn Game.reply_to(edit self, line: Str) -> Text {
-  reply = @answer(line)
-  reply.text + (reply.drawn.map(train => drawing.draw(train)) else "")
+// All that the player sees of a reply.
+fn seen(reply: Reply) -> Text {
+  var text = ""
+  reply.write(piece => text.add(piece))
+  text
 }
+
+fn Game.reply_to(edit self, line: Str) -> Text { seen(@answer(line)) }
 
 test "undo takes back the last spin, which then doesn't count" {
   var game = Game(train_of([-2, 1]))
@@ -74,10 +77,13 @@ test "a game shows the train and the counts that a plain history gives" (lines: 
 
     reply = game.reply_to(typed)
     if not made.is_empty() { expect reply.ends_with(drawing.draw(train_of(row))) }
-    if line is :hint { expect reply == messages.hint(train_of(row)) }
-    expect game.prompt() == "\nSpin {spin_count + 1}> "
+    if line is :hint {
+      expect reply == seen(messages.hint(train_of(row), solver.hint(train_of(row))))
+    }
+
+    expect seen(game.prompt()) == "\nSpin {spin_count + 1}> "
     expect game.is_over() == history.is_in_order()
-    expect game.reply_to("check") == messages.outcome(Verdict {
+    expect game.answer("check") == messages.outcome(Verdict {
       reached: train_of(row),
       is_solved: fewest[row] == 0,
       spins_made: spin_count,

@@ -4,10 +4,9 @@ import io
 import system
 import ./breakpoint_graph { Graph }
 import ./dealer { Level, PuzzleSize, default_size }
-import ./drawing
-import ./game { Game, Reply }
+import ./game { Game }
 import ./input
-import ./messages
+import ./messages { Reply }
 import ./notation { Mistake }
 import ./referee
 import ./request { Fewest, Impossible, Obstacle, Request }
@@ -74,14 +73,8 @@ claim never uses Stdout except [print, cli.read, cli.report]
 claim before cli.read<Command>(_, _, _, _, prints_help) { not prints_help }
 claim before cli.report(stop) { stop.reason is not :help }
 
-// Prints the text, and then draws any train below it.
-fn print(text: Str = "", drawn: Train? = none) {
-  io.with_stdout(add => {
-    add(text)
-    if drawn is some(train) { drawing.draw_in_rows(train, none, row => add(row)) }
-  }) catch cause {
-    fail OutputLost { cause }
-  }
+fn print(reply: Reply) {
+  io.with_stdout(add => reply.write(piece => add(piece))) catch cause { fail OutputLost { cause } }
 }
 
 fn read_train(carriages: [Text]) -> Train {
@@ -128,23 +121,21 @@ fn deal(options: DealOptions) -> Train {
 // The seed goes to standard error, so that the train alone can be piped to another command.
 fn choose_seed(options: DealOptions) -> Int {
   seed = options.seed else Random.below(fresh_seeds)
-  if options.seed is none { Log.line("Dealt with --seed {seed}") }
+  if options.seed is none { Log.line(messages.chosen_seed(seed)) }
   seed
 }
-
-fn print_reply(reply: Reply) { print(reply.text, reply.drawn) }
 
 // Returns true if the player sorted the train.
 fn play(train: Train) -> Bool {
   var game = Game(train)
-  print_reply(game.opening())
+  print(game.opening())
   while not game.is_over() {
     print(game.prompt())
     if io.read_stdin_line(system.no_limit) is some(line) {
-      print_reply(game.answer(line.utf8_lossy()))
+      print(game.answer(line.utf8_lossy()))
     } else {
-      print("\n")
-      print_reply(game.answer("quit"))
+      print(Reply { text: "\n" })
+      print(game.answer("quit"))
     }
   }
 
@@ -155,17 +146,17 @@ fn run(command: Command) -> u8 {
   match command {
     :play(carriages, options) => {
       if not carriages.is_empty() and options != (DealOptions {}) {
-        return report(exit_refused, "give a train or the options to deal one, but not both")
+        return report(exit_refused, messages.train_and_options)
       }
 
       train = if carriages.is_empty() { deal(options) } else { read_train(carriages) }
       if not play(train) { return exit_unsolved }
     }
-    :deal(options) => print("{notation.train_text(deal(options))}\n")
-    :show(carriages) => print(drawn: read_train(carriages))
+    :deal(options) => print(messages.puzzle(deal(options)))
+    :show(carriages) => print(messages.picture(read_train(carriages)))
     :minimum(carriages, options) => {
       graph = Graph(read_train(carriages))
-      print(if options.explain { messages.explanation(graph) } else { "{graph.minimum()}\n" })
+      print(if options.explain { messages.explanation(graph) } else { messages.minimum(graph) })
     }
     :check(_, attempt) | :hint(_, attempt) if has_carriage_after_spins(attempt) =>
       return report(exit_refused, messages.unquoted_spins)
@@ -178,7 +169,8 @@ fn run(command: Command) -> u8 {
     :hint(carriages, attempt) => {
       train = read_train(carriages)
       spins = read_spins(attempt, train)
-      print(messages.hint(train.after(spins)))
+      reached = train.after(spins)
+      print(messages.hint(messages.illustration(reached), solver.hint(reached)))
     }
     :solve(carriages) => {
       train = read_train(carriages)
@@ -192,7 +184,7 @@ fn run(command: Command) -> u8 {
 fn run_command_line() -> u8 {
   command = cli.read<Command>("turntable", reject_repeats: true, prints_help: false) catch stop {
     if stop.reason is not :help { return cli.report(stop) }
-    print(stop.help.map(line => "{line}\n").join(""))
+    print(messages.help(stop.help))
     return 0
   }
 
@@ -212,7 +204,7 @@ fn main() -> u8 {
       Mistake(reason) => report(exit_refused, messages.mistake(reason))
       Impossible(reason) => report(exit_refused, messages.impossible(reason))
       io.Error(cause) => report(exit_refused, "{cause}")
-      OutputLost(lost) => report(exit_output_lost, "the output is incomplete: {lost.cause}")
+      OutputLost(lost) => report(exit_output_lost, messages.lost_output(lost.cause))
     }
   }
 }

@@ -1,19 +1,37 @@
-// What the program says to the player.
+// All that the program says and draws, apart from what `cli` makes of the options in main.stet.
+// Each function is handed its answer, and only puts it into words.
+import io
 import ./breakpoint_graph { Graph }
 import ./drawing
-import ./notation { Mistake, spin_text, spins_text }
+import ./notation { Mistake, spin_text, spins_text, train_text }
 import ./referee { Verdict }
 import ./request { Impossible, SpinRange, min_fortress_size }
 import ./solver { Hint }
 import ./train { Refusal, Spin, Train }
 
-// A longer train's drawings would bury the answer, so they're left out unless they're asked for.
-const max_illustrated = solver.max_by_hand
+// What goes to standard output: some text, and below it any train, with a turntable under any spin.
+// The train isn't drawn into the text, since a long one's drawing mustn't be held whole.
+pub data Reply { text: Text = "", drawn: Train? = none, spin: Spin? = none }
+
+pub fn Reply.write<E>(self, add: fn(Str) fails E) {
+  add(@text)
+  if @drawn is some(train) { drawing.draw_in_rows(train, @spin, add) }
+}
+
+// Returns the train to draw with an answer. A long train's drawing would bury the answer, so it's
+// left out unless it's asked for.
+pub fn illustration(train: Train) -> Train? {
+  if train.size() > solver.max_by_hand { none } else { train }
+}
+
+// Refusals and other messages for standard error.
 
 const max_quoted_chars = 40
 
 pub const unquoted_spins =
   `put the train before --spins, and several spins in quotes, as in 3 -1 2 --spins "1-2 3"`
+
+pub const train_and_options = "give a train or the options to deal one, but not both"
 
 // This leaves room for a message's own words, and for 40 quoted characters of up to 4 bytes each.
 spec fn is_short(message: [u8]) -> Bool { message.size <= 240 }
@@ -58,8 +76,22 @@ fn range_text(range: SpinRange) -> Text {
   if range.low == range.high { "{range.low}" } else { "{range.low} to {range.high}" }
 }
 
+pub fn lost_output(cause: io.Error) -> Text { "the output is incomplete: {cause}" }
+
+pub fn chosen_seed(seed: Int) -> LogLine { "Dealt with --seed {seed}" }
+
+// The commands' answers.
+
+pub fn help(lines: [LogLine]) -> Reply { Reply { text: lines.map(line => "{line}\n").join("") } }
+
+pub fn puzzle(train: Train) -> Reply { Reply { text: "{train_text(train)}\n" } }
+
+pub fn picture(take train: Train) -> Reply { Reply { drawn: train } }
+
+pub fn minimum(graph: Graph) -> Reply { Reply { text: "{graph.minimum()}\n" } }
+
 // Shows the sum that gives the minimum.
-pub fn explanation(graph: Graph) -> Text {
+pub fn explanation(graph: Graph) -> Reply {
   terms = [
     (" ", graph.gap_count, "gaps, counting both ends"),
     ("-", graph.cycle_count, "cycles"),
@@ -69,36 +101,33 @@ pub fn explanation(graph: Graph) -> Text {
   ]
 
   width = "{graph.gap_count}".size
-  terms.map(((sign, count, name)) => "{sign} {"{count}".pad_start(width)}  {name}\n").join("")
+  lines = terms.map(((sign, count, name)) => "{sign} {"{count}".pad_start(width)}  {name}\n")
+  Reply { text: lines.join("") }
 }
 
 // The second line has just the spins, for a script to pick out.
-pub fn solution(train: Train, spins: [Spin]) -> Text {
+pub fn solution(train: Train, spins: [Spin]) -> Reply {
   var text = "Fewest spins: {spins.size}\n{spins_text(spins)}\n"
-  if train.size() > max_illustrated { return text }
-
-  var current = train
+  var current = illustration(train) else return Reply { text }
   for done, spin in spins {
     text.add("\nSpin {done + 1} of {spins.size}: {spin_text(spin)}\n{drawing.draw(current, spin)}")
     current.spin(spin)
   }
 
-  text + "\nIn order:\n{drawing.draw(current)}"
+  Reply { text: text + "\nIn order:\n", drawn: current }
 }
 
-pub fn hint(take train: Train) -> Text {
-  // Finding the hint uses the train up, so only one that's short enough to draw is copied.
-  drawn: Train? = if train.size() > max_illustrated { none } else { train }
-  Hint { spin, spins_left } = solver.hint(train) else return "The train is already in order.\n"
+// Finding a hint uses its train up, so the caller has to take the `illustration` first.
+pub fn hint(take drawn: Train?, found: Hint?) -> Reply {
+  Hint { spin, spins_left } = found else return Reply { text: "The train is already in order.\n" }
   rest = if spins_left == 0 { "That's the last one" } else { "Then it takes {spins_left} more" }
-  picture = drawn.map(short => drawing.draw(short, spin)) else ""
-  "Spin {spin_text(spin)}. {rest}.\n{picture}"
+  Reply { text: "Spin {spin_text(spin)}. {rest}.\n", drawn, spin }
 }
 
-pub fn outcome(verdict: Verdict) -> Text {
-  claim result.starts_with(score_line(verdict))
+pub fn outcome(verdict: Verdict) -> Reply {
+  claim result.text.starts_with(score_line(verdict))
 
-  "{score(verdict)}\n{illustration(verdict.reached)}"
+  Reply { text: "{score(verdict)}\n", drawn: illustration(verdict.reached) }
 }
 
 // Each number is the one that its words say it is. referee.judge has the claims on those numbers.
@@ -126,8 +155,4 @@ fn score(verdict: Verdict) -> Text {
 
   pace = if wasted == 0 { "on course for" } else { "{wasted} over" }
   "Not in order after {made}. It takes {verdict.spins_left} more, {pace} the minimum of {verdict.fewest}."
-}
-
-fn illustration(train: Train) -> Text {
-  if train.size() > max_illustrated { "" } else { drawing.draw(train) }
 }
