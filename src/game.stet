@@ -1,12 +1,9 @@
-// A game at the prompt, which answers one line at a time.
-import printf
+// A game at the prompt, which answers one line at a time. Its words are in messages.stet.
 import ./messages { Reply }
 import ./notation
 import ./referee { Verdict }
 import ./solver
 import ./train { Spin, Train, is_in_order, replayed }
-
-const instructions = "Type the places to spin, as in 2-4 or 3, or else hint, check, undo or quit.\n"
 
 // `spins` are those that count, which leaves out any that were undone.
 pub type Game { start: Train, spins: List<Spin> = [], has_quit: Bool = false }
@@ -25,19 +22,17 @@ pub fn Game.opening(self) -> Reply {
   }
 
   if @is_solved() { return @outcome() }
-  fewest = solver.minimum(@start).with_noun("spin")
-  text = "Put the train in order, all facing right. It can be done in {fewest}.\n{instructions}"
-  Reply { text, drawn: @start }
+  messages.opening(@start, solver.minimum(@start))
 }
 
-pub fn Game.prompt(self) -> Reply { Reply { text: "\nSpin {@spins.size + 1}> " } }
+pub fn Game.prompt(self) -> Reply { messages.prompt(@spins.size) }
 
 pub spec fn Game.is_won(self) -> Bool { is_in_order(replayed(@start.row(), @spins)) }
 
 pub fn Game.is_solved(self) -> Bool {
   claim result == @is_won()
 
-  @verdict().is_solved
+  @train().is_sorted()
 }
 
 pub fn Game.is_over(self) -> Bool { @has_quit or @is_solved() }
@@ -63,20 +58,16 @@ pub fn Game.answer(edit self, line: Str) -> Reply {
   }
 
   match line.trim() {
-    "" | "help" => Reply { text: instructions }
+    "" | "help" => messages.how_to_play()
     "hint" => {
       train = @train()
       messages.hint(messages.illustration(train), solver.hint(train))
     }
     "check" => @outcome()
-    "undo" => if @spins.pop() is none {
-      Reply { text: "There's nothing to undo.\n" }
-    } else {
-      @after_move()
-    }
+    "undo" => if @spins.pop() is none { messages.nothing_to_undo() } else { @after_move() }
     "quit" => {
       @has_quit = true
-      Reply { text: "To pick up from here, play {notation.train_text(@train())}\n" }
+      messages.farewell(@train())
     }
     else => @make_spins(line)
   }
@@ -85,7 +76,7 @@ pub fn Game.answer(edit self, line: Str) -> Reply {
 // If any of the line's spins is mistyped, none is made.
 fn Game.make_spins(edit self, line: Str) -> Reply {
   spins = notation.parse_spins(line, @start.size()) catch mistake {
-    return Reply { text: "Sorry, {printf.replace_control_chars(messages.mistake(mistake))}.\n" }
+    return messages.apology(mistake)
   }
 
   @spins.extend(spins)

@@ -51,7 +51,7 @@ test "asking for a hint changes nothing, even if easy turns are tried and passed
 
 test "a player who's lost gets the instructions again" {
   var game = Game(train_of([-2, 1]))
-  expect game.reply_to(each("", " help ")) == instructions
+  expect game.answer(each("", " help ")) == messages.how_to_play()
 }
 
 type Choice = Int where 0 <= it < 6

@@ -134,7 +134,7 @@ fn play(train: Train) -> Bool {
     if io.read_stdin_line(system.no_limit) is some(line) {
       print(game.answer(line.utf8_lossy()))
     } else {
-      print(Reply { text: "\n" })
+      print(messages.end_of_prompt())
       print(game.answer("quit"))
     }
   }

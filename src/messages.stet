@@ -1,6 +1,7 @@
 // All that the program says and draws, apart from what `cli` makes of the options in main.stet.
 // Each function is handed its answer, and only puts it into words.
 import io
+import printf
 import ./breakpoint_graph { Graph }
 import ./drawing
 import ./notation { Mistake, spin_text, spins_text, train_text }
@@ -155,4 +156,30 @@ fn score(verdict: Verdict) -> Text {
 
   pace = if wasted == 0 { "on course for" } else { "{wasted} over" }
   "Not in order after {made}. It takes {verdict.spins_left} more, {pace} the minimum of {verdict.fewest}."
+}
+
+// The game's replies.
+
+const instructions = "Type the places to spin, as in 2-4 or 3, or else hint, check, undo or quit.\n"
+
+pub fn opening(take train: Train, fewest: Int) -> Reply {
+  goal = "Put the train in order, all facing right. It can be done in {fewest.with_noun("spin")}."
+  Reply { text: "{goal}\n{instructions}", drawn: train }
+}
+
+pub fn prompt(spins_made: Int) -> Reply { Reply { text: "\nSpin {spins_made + 1}> " } }
+
+// If the input ends at the prompt, nobody has typed the end of its line.
+pub fn end_of_prompt() -> Reply { Reply { text: "\n" } }
+
+pub fn how_to_play() -> Reply { Reply { text: instructions } }
+
+pub fn nothing_to_undo() -> Reply { Reply { text: "There's nothing to undo.\n" } }
+
+pub fn apology(reason: Mistake) -> Reply {
+  Reply { text: "Sorry, {printf.replace_control_chars(mistake(reason))}.\n" }
+}
+
+pub fn farewell(train: Train) -> Reply {
+  Reply { text: "To pick up from here, play {train_text(train)}\n" }
 }
