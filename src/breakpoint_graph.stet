@@ -2,7 +2,8 @@
 import ./arcs
 import ./cycles
 import ./hurdles { Hurdles }
-import ./landmarks { Landmarks, LongCycles, train_decides_landmarks }
+import ./landmarks { Landmarks, train_decides_landmarks }
+import ./long_cycles { LongCycles }
 import ./parts { PartCount }
 import ./train { Spin, Train }
 
@@ -55,7 +56,7 @@ pub fn Graph.after(take self, edit train: Train, spin: Spin) -> Graph {
 fn Graph.of_landmarks(train: Train, take landmarks: Landmarks, part_count: PartCount) -> Graph {
   claim identical(result.landmarks, old landmarks)
 
-  LongCycles { count, tangle } = landmarks.long_cycles(train)
+  LongCycles { count, tangle } = LongCycles(train, landmarks)
 
   // A train's short cycles may all be at one end, so smaller parts share them out better.
   short_count = cycles.count(train, landmarks.reached, part_count * part_count)
