@@ -3,6 +3,10 @@
 // Each step around a cycle has to wait for memory that the step before it chose. So one arc in each
 // block is a landmark, and the legs between landmarks are walked many at a time, on every core.
 // What's left is a far smaller graph of landmarks, and the cycles that have none, which are short.
+//
+// This file says what landmarks and legs are, and walks one leg. walkers.stet finds all the legs,
+// broken_legs.stet mends them after a spin, and long_cycles.stet makes use of them.
+part walkers, broken_legs
 part proofs/legs, proofs/walkers, proofs/broken_legs
 
 import masks
@@ -42,149 +46,6 @@ pub spec fn Landmarks.are_of(self, train: Train) -> Bool {
   @links.size == exit_count_of(train)
     and has_only_traced(train, @reached)
     and every exit, far_exit in @links { is_walked(train, @reached, exit, far_exit) }
-}
-
-// Cores only learn of each other's legs between rounds, so with fewer they'd walk more legs twice.
-const rounds_per_core = 3
-
-pub fn Landmarks.new(train: Train, part_count: PartCount) -> Landmarks {
-  claim result.are_of(train)
-
-  last_block = train.size() >> block_bits
-  exit_count = 2 * (last_block + Int(landmark_in(u32(last_block)) <= train.size()))
-  prove exit_count == exit_count_of(train) by { unfold exit_count_of(train) }
-  var links = List.filled(exit_count, u32(0)), linked = Bits(exit_count)
-  var walkers = List.filled_by(part_count, _ => Walker { reached: Bits(arcs.count(train)) })
-
-  round_count = if part_count == 1 { 1 } else { rounds_per_core * part_count }
-  share = parts.size_of_each(exit_count, round_count * part_count)
-  prove round_count * part_count * share >= exit_count
-  for round in 0..round_count {
-    invariant walkers.size == part_count and links.size == exit_count
-    invariant every walker in walkers { has_only_traced(train, walker.reached) }
-    invariant every exit in 0..exit_count {
-      if exit < round * part_count * share or linked.holds(exit) {
-        is_done(train, walkers, links, exit)
-      }
-    }
-
-    spec before = walkers
-    walk_round(train, edit walkers, round * part_count * share, share, exit_count, linked)
-    proof stays_done(train, before, walkers, links)
-    link_legs(train, walkers, edit links, edit linked)
-  }
-
-  spec all_walkers = walkers
-  var reached = (walkers.pop() else panic("there's a walker for each part")).reached
-  for done, walker in walkers {
-    invariant has_only_traced(train, reached)
-      and includes(reached, all_walkers[part_count - 1].reached)
-    invariant every part in 0..done { includes(reached, all_walkers[part].reached) }
-
-    reached.add_all(walker.reached)
-  }
-
-  proof all_done(train, all_walkers, links, reached)
-  Landmarks { links, reached }
-}
-
-// Gives each walker a share of the exits from `first` on.
-inline fn walk_round(
-  train: Train,
-  edit walkers: [Walker],
-  first: Int,
-  share: Size,
-  exit_count: Int,
-  linked: Bits,
-) {
-  proved require first >= 0 and exit_count == exit_count_of(train)
-  proved require every walker in walkers { has_only_traced(train, walker.reached) }
-  claim every part, walker in walkers { walker.follows((old walkers)[part], train) }
-  claim every exit in first..min(first + walkers.size * share, exit_count) {
-    linked.holds(exit) or any walker in walkers { has_exit(walker.legs, exit) }
-  }
-
-  walkers.parallel_each((part, edit walker) => {
-    invariant every at in part..walkers.size { identical(walkers[at], (old walkers)[at]) }
-    invariant every at in 0..part { walkers[at].follows((old walkers)[at], train) }
-    invariant every exit in first..min(first + part * share, exit_count) {
-      linked.holds(exit) or any at in 0..part { has_exit(walkers[at].legs, exit) }
-    }
-
-    start = first + part * share
-    walker.walk(train, start, min(start + share, exit_count), linked)
-  })
-}
-
-inline fn link_legs(train: Train, walkers: [Walker], edit links: [u32], edit linked: Bits) {
-  proved require every walker in walkers { are_walked(train, walker.reached, walker.legs) }
-  claim every exit in 0..links.size {
-    if is_done(train, walkers, old links, exit)
-        or (linked.holds(exit) and not (old linked).holds(exit))
-        or any walker in walkers { has_exit(walker.legs, exit) } {
-      is_done(train, walkers, links, exit)
-    }
-  }
-
-  for walker in walkers {
-    spec (earlier_links, earlier_linked) = (links, linked)
-    for done, (one, other) in walker.legs {
-      invariant every exit in 0..links.size {
-        if is_done(train, walkers, earlier_links, exit)
-            or (linked.holds(exit) and not earlier_linked.holds(exit))
-            or has_exit(walker.legs[..done], exit) {
-          is_done(train, walkers, links, exit)
-        }
-      }
-
-      proof walked_both_ways(train, walker.reached, one, other)
-      (links[one], links[other]) = (other, one)
-      linked.add(other)
-    }
-  }
-}
-
-// Spins the train, and walks again just the legs that went through the two gaps that it broke.
-pub fn Landmarks.spin(edit self, edit train: Train, spin: Spin) {
-  require spin.end <= train.size()
-  proved require @are_of(train)
-  claim train.is_spun_from(old train, spin) and @are_of(train)
-
-  loose_exits = remove_broken_legs(train, spin, edit @reached)
-  train.spin(spin)
-  proof other_legs_stay(old train, train, spin, old self, @reached, loose_exits)
-  spec kept = @reached
-  for done, exit in loose_exits {
-    invariant every at, far_exit in @links {
-      if loose_exits[..done].has(at) {
-        is_walked(train, @reached, at, far_exit)
-      } else {
-        far_exit == (old self).links[at]
-      }
-    }
-
-    proof sets_out(train, exit)
-    @reached.add(arc_of(heading_of(exit)))
-    @links[exit] = u32(finish_leg(train, proof_only(exit), heading_of(exit), edit @reached))
-  }
-
-  proof all_legs_are_back(train, (old self).links, kept, loose_exits, self)
-}
-
-// Walks away from both sides of both gaps, and returns the exits that it comes to.
-fn remove_broken_legs(train: Train, spin: Spin, edit reached: Bits) -> List<Int> {
-  proved require spin.end <= train.size()
-  claim is_removed(train, sides_of(train, spin), old reached, reached, result)
-
-  var loose_exits = List<Int>()
-  for place in [spin.start, ~spin.start, spin.end, ~spin.end] {
-    heading = train.carriage_at(place)
-    if walk_to_landmark(train, heading, edit reached, is_reached: false) is some(exit) {
-      loose_exits.push(exit)
-    }
-  }
-
-  loose_exits
 }
 
 // Goes on with the leg from the exit `origin`, and returns the exit at its far end.
@@ -231,125 +92,4 @@ inline fn walk_to_landmark(
     heading = arcs.next(train, heading)
     if heading == start { return none }
   }
-}
-
-type Walker { reached: Bits, legs: List<(u32, u32)> = [] }
-
-const lane_count = 128
-
-// Fewer legs than this are quicker to walk one at a time.
-const least_lanes = 14
-
-// Walks the legs from these exits, apart from those that have been walked from their other end.
-simd fn Walker.walk(edit self, train: Train, start: Int, end: Int, take linked: Bits) {
-  proved require start >= 0 and end <= exit_count_of(train) and has_only_traced(train, @reached)
-  claim @follows(old self, train)
-  claim every exit in start..end { (old linked).holds(exit) or has_exit(@legs, exit) }
-
-  simd512.enable()
-  @legs.clear()
-  var headings = [i32(0); lane_count], origins = [u32(0); lane_count], on = [u32(0); lane_count]
-  var busy = 0, exit = start
-  loop {
-    invariant 0 <= busy <= lane_count and exit >= start and @follows(old self, train)
-    invariant every lane in 0..busy { is_walking(train, @reached, origins[lane], headings[lane]) }
-
-    // No exit is dropped: it has its leg already, or a lane.
-    invariant is_accounted(start, exit, origins[..busy], @legs, linked, old linked)
-
-    while busy < lane_count and exit < end {
-      proof sets_out(train, exit)
-      (headings[busy], origins[busy]) = (i32(heading_of(exit)), u32(exit))
-      @reached.add(arc_of(heading_of(exit)))
-      busy += Int(not linked.has(exit))
-      exit += 1
-    }
-
-    if busy < least_lanes { break }
-
-    // Whole vectors are quickest, so a few idle lanes walk along too.
-    spec (earlier_headings, earlier_reached) = (headings, @reached)
-    arcs.advance_all(train, edit headings[..busy.round_up(16)])
-    for lane, heading in headings { on[lane] = u32(max(heading, ~heading)) }
-    prove every lane in 0..lane_count { on[lane] == arc_under(headings[lane]) }
-    prove every lane in 0..busy { headings[lane] == step(train, earlier_headings[lane]) }
-    add_arcs(on[..busy], edit @reached)
-    proof all_step(
-      train,
-      earlier_reached,
-      @reached,
-      origins[..busy],
-      earlier_headings[..busy],
-      headings[..busy],
-      on[..busy],
-    )
-
-    // A lane that has arrived is given to the last busy one, which has been dealt with by then.
-    for group in reverse 0..lane_count / 64 {
-      invariant 0 <= busy <= lane_count and @follows(old self, train)
-      invariant is_accounted(start, exit, origins[..busy], @legs, linked, old linked)
-      invariant every lane in 0..busy {
-        has_stepped(train, @reached, origins[lane], headings[lane])
-      }
-
-      invariant every lane in 0..busy {
-        is_stop(headings[lane]) == (lane < 64 * group and is_landmark(on[lane]))
-      }
-
-      var arrived = masks.bitmask_x64(k => is_landmark(on[64 * group + k]))
-      while arrived != 0 {
-        invariant 0 <= busy <= lane_count and @follows(old self, train)
-        invariant every lane in 0..busy {
-          is_stop(headings[lane])
-            == if lane < 64 * group {
-              is_landmark(on[lane])
-            } else {
-              has_bit(arrived, lane - 64 * group)
-            }
-        }
-
-        lane = 64 * group + take_last_bit(edit arrived)
-        if lane >= busy { continue }
-
-        far_exit = exit_of(~Int(headings[lane]))
-        @legs.push((origins[lane], u32(far_exit)))
-        linked.add(far_exit)
-        busy -= 1
-        (headings[lane], origins[lane]) = (headings[busy], origins[busy])
-      }
-    }
-  }
-
-  for lane, origin in origins[..busy] {
-    invariant @follows(old self, train)
-    invariant is_accounted(start, exit, origins[lane..busy], @legs, linked, old linked)
-    invariant every at in 0..busy { is_walking(train, @reached, origins[at], headings[at]) }
-
-    if linked.has(origin) { continue }
-    far_exit = finish_leg(train, proof_only(origin), headings[lane], edit @reached)
-    @legs.push((origin, u32(far_exit)))
-    linked.add(far_exit)
-  }
-}
-
-inline fn add_arcs(numbers: [u32], edit reached: Bits) {
-  claim includes(reached, old reached) and every arc in numbers { reached.holds(arc) }
-  claim every arc: Int {
-    if reached.holds(arc) {
-      (old reached).holds(arc) or any number in numbers { number == arc }
-    }
-  }
-
-  for arc in numbers { reached.add(arc) }
-}
-
-inline fn take_last_bit(edit mask: u64) -> Int {
-  proved require mask != 0
-  claim 0 <= result < 64 and has_bit(old mask, result)
-  claim every k in 0..64 { has_bit(mask, k) == (has_bit(old mask, k) and k != result) }
-  claim every k in result + 1..64 { not has_bit(old mask, k) }
-
-  last = mask.bit_width() - 1
-  mask ^= bits.bit_of(last)
-  last
 }
