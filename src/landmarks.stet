@@ -16,11 +16,14 @@ import ./bits { Bits }
 import ./parts { PartCount }
 import ./train { Spin, Train, places_undo_carriages }
 
+// A block is this many arcs in a row. The code finds an arc's block by shifting, and the claims by
+// dividing.
 const block_bits = 7
+const block_size = 1 << block_bits
 
 // A hash picks each block's landmark, so that a cycle with a regular stride can't miss them all.
 pub inline fn landmark_in(block: u32) -> u32 {
-  claim if block < 1 << 25 { result / 128 == block }
+  claim if block < 1 << (32 - block_bits) { result / block_size == block }
 
   (block <<% block_bits) | ((block *% 0x9e37_79b9) >> (32 - block_bits))
 }
@@ -74,7 +77,7 @@ inline fn walk_to_landmark(
       if leads(train, start, to) { reached.holds(arc_under(to)) == is_reached }
     }
     none => every to: Int {
-      if leads(train, start, to) { not is_stop(to) }
+      if leads(train, start, to) { not is_at_landmark(to) }
     }
   }
 

@@ -162,14 +162,14 @@ simd fn Walker.walk(edit self, train: Train, start: Int, end: Int, take linked: 
       }
 
       invariant every lane in 0..busy {
-        is_stop(headings[lane]) == (lane < 64 * group and is_landmark(on[lane]))
+        is_at_landmark(headings[lane]) == (lane < 64 * group and is_landmark(on[lane]))
       }
 
       var arrived = masks.bitmask_x64(k => is_landmark(on[64 * group + k]))
       while arrived != 0 {
         invariant 0 <= busy <= lane_count and @follows(old self, train)
         invariant every lane in 0..busy {
-          is_stop(headings[lane])
+          is_at_landmark(headings[lane])
             == if lane < 64 * group {
               is_landmark(on[lane])
             } else {

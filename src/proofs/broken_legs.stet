@@ -30,7 +30,7 @@ spec fn is_removed(train: Train, sides: [Int], before: Bits, reached: Bits, loos
 
 spec fn is_cleared(train: Train, side: Int, reached: Bits, loose: [Int]) -> Bool {
   (every to: Int {
-    if leads(train, side, to) { not is_stop(to) }
+    if leads(train, side, to) { not is_at_landmark(to) }
   })
     or ((any exit in loose { leads(train, side, ~start_of(exit)) }) and every to: Int {
       if leads(train, side, to) { not reached.holds(arc_under(to)) }
@@ -126,7 +126,7 @@ proof fn walk_is_shared(one: Train, other: Train, sides: [Int], from: Int, to: I
   }
 }
 
-proof fn stop_after_break_is_loose(
+proof fn landmark_after_break_is_loose(
   train: Train,
   side: Int,
   reached: Bits,
@@ -140,11 +140,11 @@ proof fn stop_after_break_is_loose(
     if leads(train, side, to) { not reached.holds(arc_under(to)) }
   }
 
-  exit_is_at_stop(train, exit)
+  exit_is_at_landmark(train, exit)
   prove every each in loose {
     if leads(train, side, ~start_of(each)) { each == exit }
   } by {
-    exit_is_at_stop(train, each)
+    exit_is_at_landmark(train, each)
     along(train, side, ~start_of(each), ~start_of(exit))
   }
 }
@@ -159,7 +159,7 @@ proof fn whole_leg_has_no_break(
   side: Int,
 ) {
   require differ_at(train, other, sides), not is_after_break(train, sides, ~start), sides.has(side)
-  require is_stop(start), runs_to(train, start, to), not is_stop(to)
+  require is_at_landmark(start), runs_to(train, start, to), not is_at_landmark(to)
   claim not leads(train, side, to) and not leads(train, side, ~to)
 
   runs_back(train, start, to)
@@ -176,7 +176,7 @@ proof fn whole_leg_has_no_break(
 // The leg is in the set, apart from the landmarks at its ends.
 spec fn is_kept(train: Train, reached: Bits, exit: Int, far_exit: Int) -> Bool {
   is_leg(train, exit, far_exit) and every to: Int {
-    if runs_to(train, start_of(exit), to) { is_stop(to) or reached.holds(arc_under(to)) }
+    if runs_to(train, start_of(exit), to) { is_at_landmark(to) or reached.holds(arc_under(to)) }
   }
 }
 
@@ -198,17 +198,17 @@ proof fn whole_leg_stays(
   claim is_kept(after, reached, exit, far_exit)
 
   (start, far_start) = (start_of(exit), start_of(far_exit))
-  exit_is_at_stop(before, exit)
-  exit_is_at_stop(before, far_exit)
+  exit_is_at_landmark(before, exit)
+  exit_is_at_landmark(before, far_exit)
   prove every side in sides { not leads(before, side, ~start) } by {
     if leads(before, side, ~start) {
-      stop_after_break_is_loose(before, side, reached, loose, exit)
+      landmark_after_break_is_loose(before, side, reached, loose, exit)
     }
   }
 
   walk_is_shared(before, after, sides, far_start, ~start)
   prove every to: Int {
-    if runs_to(after, start, to) and not is_stop(to) { reached.holds(arc_under(to)) }
+    if runs_to(after, start, to) and not is_at_landmark(to) { reached.holds(arc_under(to)) }
   } by {
     walk_is_shared(after, before, sides, ~to, ~start)
     runs_back(before, ~to, ~start)
@@ -235,7 +235,7 @@ proof fn kept_arc_is_traced(
   claim is_traced(after, arc_under(to))
 
   if to != start_of(exit) {
-    exit_is_at_stop(before, far_exit)
+    exit_is_at_landmark(before, far_exit)
     along(before, step(before, start_of(exit)), to, ~start_of(far_exit))
     prove every side in sides { not leads(before, side, to) } by {
       if leads(before, side, to) { along(before, side, to, ~start_of(far_exit)) }
@@ -255,7 +255,7 @@ spec fn lack_only_loose(train: Train, links: [u32], reached: Bits, loose: [Int])
   }
 }
 
-proof fn removed_stop_is_loose(
+proof fn removed_landmark_is_loose(
   train: Train,
   sides: [Int],
   was: Bits,
@@ -265,15 +265,15 @@ proof fn removed_stop_is_loose(
 ) {
   require is_removed(train, sides, was, reached, loose),
     is_on(train, to),
-    is_stop(to),
+    is_at_landmark(to),
     is_after_break(train, sides, to)
   claim any each in loose { arc_under(start_of(each)) == arc_under(to) }
 
-  stop_has_exit(train, ~to)
+  landmark_has_exit(train, ~to)
   prove every side in sides {
     if leads(train, side, to) { loose.has(exit_for(~to)) }
   } by {
-    stop_after_break_is_loose(train, side, reached, loose, exit_for(~to))
+    landmark_after_break_is_loose(train, side, reached, loose, exit_for(~to))
   }
 }
 
@@ -306,13 +306,13 @@ proof fn other_legs_stay(
       or any each in loose { arc_under(start_of(each)) == arc_under(start_of(exit)) }
   } by {
     start = start_of(exit)
-    exit_is_at_stop(before, exit)
+    exit_is_at_landmark(before, exit)
     if is_after_break(before, sides, start) {
-      removed_stop_is_loose(before, sides, was.reached, reached, loose, start)
+      removed_landmark_is_loose(before, sides, was.reached, reached, loose, start)
     }
 
     if is_after_break(before, sides, ~start) {
-      removed_stop_is_loose(before, sides, was.reached, reached, loose, ~start)
+      removed_landmark_is_loose(before, sides, was.reached, reached, loose, ~start)
     }
   }
 
@@ -374,12 +374,14 @@ proof fn all_legs_are_back(
   prove every exit in loose { now.reached.holds(arc_under(start_of(exit))) }
 
   prove every exit, far_exit in now.links { is_walked(train, now.reached, exit, far_exit) } by {
-    exit_is_at_stop(train, exit)
+    exit_is_at_landmark(train, exit)
     prove every to: Int {
-      if runs_to(train, start_of(exit), to) and is_stop(to) { now.reached.holds(arc_under(to)) }
+      if runs_to(train, start_of(exit), to) and is_at_landmark(to) {
+        now.reached.holds(arc_under(to))
+      }
     } by {
       runs_back(train, start_of(exit), to)
-      stop_has_exit(train, to)
+      landmark_has_exit(train, to)
     }
   }
 }

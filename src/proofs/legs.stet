@@ -1,7 +1,8 @@
 // What a train's landmarks should hold, in terms of single steps around its cycles.
 part of landmarks
 
-spec fn is_stop(heading: Int) -> Bool {
+// This is `is_landmark` for claims. It takes a heading in place of an arc, and any number.
+spec fn is_at_landmark(heading: Int) -> Bool {
   opaque
 
   arc_under(heading) < 1 << 31 and is_landmark(u32(arc_under(heading)))
@@ -15,29 +16,31 @@ spec fn start_of(exit: Int) -> Int {
 }
 
 // The exit that this heading sets out by, if it's at a landmark.
-spec fn exit_for(heading: Int) -> Int { 2 * (arc_under(heading) / 128) + Int(heading < 0) }
+spec fn exit_for(heading: Int) -> Int { 2 * (arc_under(heading) / block_size) + Int(heading < 0) }
 
 spec fn exit_count_of(train: Train) -> Int {
   opaque
 
   claim 0 <= result <= 1 << 24
 
-  last_block = train.carriages.size / 128
+  last_block = train.carriages.size / block_size
   2 * (last_block + Int(landmark_in(u32(last_block)) <= train.carriages.size))
 }
 
 spec fn is_exit(train: Train, exit: Int) -> Bool { 0 <= exit < exit_count_of(train) }
 
-proof fn exit_is_at_stop(train: Train, exit: Int) {
+proof fn exit_is_at_landmark(train: Train, exit: Int) {
   require is_exit(train, exit)
-  claim is_on(train, start_of(exit)) and is_stop(start_of(exit)) and is_stop(~start_of(exit))
+  claim is_on(train, start_of(exit))
+    and is_at_landmark(start_of(exit))
+    and is_at_landmark(~start_of(exit))
   claim exit_for(start_of(exit)) == exit
 
   prove arc_under(start_of(exit)) == landmark_in(u32(exit / 2))
 }
 
-proof fn stop_has_exit(train: Train, heading: Int) {
-  require is_on(train, heading), is_stop(heading)
+proof fn landmark_has_exit(train: Train, heading: Int) {
+  require is_on(train, heading), is_at_landmark(heading)
   claim is_exit(train, exit_for(heading)) and start_of(exit_for(heading)) == heading
 }
 
@@ -47,7 +50,8 @@ spec fn leads_in(train: Train, from: Int, to: Int, steps: Steps) -> Bool {
   decreases steps.count
 
   if steps.count <= 0 { return from == to }
-  not is_stop(from) and leads_in(train, step(train, from), to, Steps { count: steps.count - 1 })
+  not is_at_landmark(from)
+    and leads_in(train, step(train, from), to, Steps { count: steps.count - 1 })
 }
 
 // Some number of steps leads from one heading to the other, and none of them is from a landmark.
@@ -66,13 +70,14 @@ proof fn counted_steps_lead(train: Train, from: Int, to: Int, steps: Steps) {
 }
 
 proof fn first_step(train: Train, from: Int, to: Int) {
-  claim leads(train, from, to) == (from == to or (not is_stop(from) and runs_to(train, from, to)))
+  claim leads(train, from, to)
+    == (from == to or (not is_at_landmark(from) and runs_to(train, from, to)))
 
   if from == to { counted_steps_lead(train, from, to, Steps { count: 0 }) }
   unfold leads(train, from, to)
   unfold leads(train, step(train, from), to)
   prove every steps: Steps {
-    if not is_stop(from) and leads_in(train, step(train, from), to, steps) {
+    if not is_at_landmark(from) and leads_in(train, step(train, from), to, steps) {
       leads(train, from, to)
     }
   } by {
@@ -86,7 +91,7 @@ proof fn along_steps(train: Train, from: Int, to: Int, other: Int, steps: Steps)
   decreases steps.count
   claim is_on(train, to) == is_on(train, from)
   claim if leads(train, to, other) { leads(train, from, other) }
-  claim if leads(train, from, other) and is_stop(other) { leads(train, to, other) }
+  claim if leads(train, from, other) and is_at_landmark(other) { leads(train, to, other) }
 
   first_step(train, from, other)
   if steps.count > 0 {
@@ -99,13 +104,13 @@ proof fn along(train: Train, from: Int, to: Int, other: Int) {
   require leads(train, from, to)
   claim is_on(train, to) == is_on(train, from)
   claim if leads(train, to, other) { leads(train, from, other) }
-  claim if leads(train, from, other) and is_stop(other) { leads(train, to, other) }
+  claim if leads(train, from, other) and is_at_landmark(other) { leads(train, to, other) }
 
   prove every steps: Steps {
     if leads_in(train, from, to, steps) {
       is_on(train, to) == is_on(train, from)
         and (leads(train, from, other) or not leads(train, to, other))
-        and (leads(train, to, other) or not (leads(train, from, other) and is_stop(other)))
+        and (leads(train, to, other) or not (leads(train, from, other) and is_at_landmark(other)))
     }
   } by {
     along_steps(train, from, to, other, steps)
@@ -113,7 +118,7 @@ proof fn along(train: Train, from: Int, to: Int, other: Int) {
 }
 
 proof fn last_step(train: Train, from: Int, to: Int) {
-  require leads(train, from, to), not is_stop(to)
+  require leads(train, from, to), not is_at_landmark(to)
   claim leads(train, from, step(train, to))
 
   first_step(train, step(train, to), step(train, to))
@@ -148,10 +153,10 @@ proof fn runs_back(train: Train, from: Int, to: Int) {
 }
 
 proof fn steps_stay_in_loop(train: Train, start: Int, from: Int, to: Int, steps: Steps) {
-  require runs_to(train, start, start), not is_stop(start)
+  require runs_to(train, start, start), not is_at_landmark(start)
   require leads(train, from, start), leads_in(train, from, to, steps)
   decreases steps.count
-  claim not is_stop(to)
+  claim not is_at_landmark(to)
 
   if steps.count > 0 {
     steps_stay_in_loop(train, start, step(train, from), to, Steps { count: steps.count - 1 })
@@ -159,17 +164,17 @@ proof fn steps_stay_in_loop(train: Train, start: Int, from: Int, to: Int, steps:
 }
 
 // A walk that comes back to its start has met all the landmarks that it ever will.
-proof fn loop_has_no_stop(train: Train, start: Int) {
-  require runs_to(train, start, start), not is_stop(start)
+proof fn loop_has_no_landmark(train: Train, start: Int) {
+  require runs_to(train, start, start), not is_at_landmark(start)
   claim every to: Int {
-    if leads(train, start, to) { not is_stop(to) }
+    if leads(train, start, to) { not is_at_landmark(to) }
   }
 
   prove every to: Int {
-    if leads(train, start, to) { not is_stop(to) }
+    if leads(train, start, to) { not is_at_landmark(to) }
   } by {
     prove every steps: Steps {
-      if leads_in(train, start, to, steps) { not is_stop(to) }
+      if leads_in(train, start, to, steps) { not is_at_landmark(to) }
     } by {
       steps_stay_in_loop(train, start, start, to, steps)
     }
@@ -228,7 +233,7 @@ proof fn walked_both_ways(train: Train, reached: Bits, exit: Int, far_exit: Int)
   claim is_walked(train, reached, far_exit, exit)
 
   (start, far_start) = (start_of(exit), start_of(far_exit))
-  exit_is_at_stop(train, exit)
+  exit_is_at_landmark(train, exit)
   runs_back(train, start, ~far_start)
   prove every to: Int {
     if runs_to(train, far_start, to) { reached.holds(arc_under(to)) }
@@ -243,8 +248,8 @@ proof fn leg_has_one_end(train: Train, exit: Int, one: Int, other: Int) {
   require is_leg(train, exit, one), is_leg(train, exit, other)
   claim one == other
 
-  exit_is_at_stop(train, one)
-  exit_is_at_stop(train, other)
+  exit_is_at_landmark(train, one)
+  exit_is_at_landmark(train, other)
   along(train, step(train, start_of(exit)), ~start_of(one), ~start_of(other))
 }
 

@@ -6,14 +6,14 @@ spec fn is_walking(train: Train, reached: Bits, exit: Int, heading: Int) -> Bool
   start = start_of(exit)
   is_exit(train, exit)
     and reached.holds(arc_under(start))
-    and (heading == start or (runs_to(train, start, heading) and not is_stop(heading)))
+    and (heading == start or (runs_to(train, start, heading) and not is_at_landmark(heading)))
     and every to: Int {
       if runs_to(train, start, to) { reached.holds(arc_under(to)) or runs_to(train, heading, to) }
     }
 }
 
 spec fn has_stepped(train: Train, reached: Bits, exit: Int, heading: Int) -> Bool {
-  if is_stop(heading) {
+  if is_at_landmark(heading) {
     is_walked(train, reached, exit, exit_for(~heading))
   } else {
     is_walking(train, reached, exit, heading)
@@ -42,37 +42,37 @@ proof fn one_step_on(train: Train, start: Int, heading: Int) {
   require is_on(train, heading), leads(train, start, heading)
 
   spec next = step(train, heading)
-  claim is_stop(heading) == is_landmark(u32(arc_under(heading)))
+  claim is_at_landmark(heading) == is_landmark(u32(arc_under(heading)))
   claim every to: Int {
     if leads(train, heading, to) {
-      to == heading or (not is_stop(heading) and leads(train, next, to))
+      to == heading or (not is_at_landmark(heading) and leads(train, next, to))
     }
   }
 
-  claim if is_stop(heading) {
+  claim if is_at_landmark(heading) {
     is_exit(train, exit_for(~heading)) and start_of(exit_for(~heading)) == ~heading
   } else {
     is_on(train, next) and leads(train, start, next)
   }
 
-  claim if not is_stop(heading) and next == start {
+  claim if not is_at_landmark(heading) and next == start {
     every to: Int {
-      if leads(train, start, to) { not is_stop(to) }
+      if leads(train, start, to) { not is_at_landmark(to) }
     }
   }
 
   prove every to: Int {
     if leads(train, heading, to) {
-      to == heading or (not is_stop(heading) and leads(train, next, to))
+      to == heading or (not is_at_landmark(heading) and leads(train, next, to))
     }
   }
 
-  if is_stop(heading) {
-    stop_has_exit(train, ~heading)
+  if is_at_landmark(heading) {
+    landmark_has_exit(train, ~heading)
   } else {
     steps_back(train, heading)
     last_step(train, start, heading)
-    if next == start { loop_has_no_stop(train, start) }
+    if next == start { loop_has_no_landmark(train, start) }
   }
 }
 
@@ -107,7 +107,7 @@ proof fn lane_steps(train: Train, before: Bits, reached: Bits, exit: Int, headin
     reached.holds(arc_under(next))
 
   claim has_stepped(train, reached, exit, next) and is_traced(train, arc_under(next))
-  claim is_on(train, next) and is_stop(next) == is_landmark(u32(arc_under(next)))
+  claim is_on(train, next) and is_at_landmark(next) == is_landmark(u32(arc_under(next)))
 
   rest_of_leg(train, before, exit, heading)
   first_step(train, next, next)
@@ -134,7 +134,7 @@ proof fn all_step(
   claim every lane in 0..on.size {
     has_stepped(train, reached, origins[lane], headings[lane])
       and is_traced(train, on[lane])
-      and is_stop(headings[lane]) == is_landmark(on[lane])
+      and is_at_landmark(headings[lane]) == is_landmark(on[lane])
   } by {
     lane_steps(train, before, reached, origins[lane], earlier[lane])
   }
