@@ -117,87 +117,153 @@ simd fn Walker.walk(edit self, train: Train, start: Int, end: Int, take linked: 
 
   simd512.enable()
   @legs.clear()
-  var headings = [i32(0); lane_count], origins = [u32(0); lane_count], on = [u32(0); lane_count]
-  var busy = 0, exit = start
-  loop {
-    invariant 0 <= busy <= lane_count and exit >= start and @follows(old self, train)
-    invariant every lane in 0..busy { is_walking(train, @reached, origins[lane], headings[lane]) }
-
-    // No exit is dropped: it has its leg already, or a lane.
-    invariant is_accounted(start, exit, origins[..busy], @legs, linked, old linked)
-
-    while busy < lane_count and exit < end {
-      proof sets_out(train, exit)
-      (headings[busy], origins[busy]) = (i32(heading_of(exit)), u32(exit))
-      @reached.add(arc_of(heading_of(exit)))
-      busy += Int(not linked.has(exit))
-      exit += 1
-    }
-
-    if busy < least_lanes { break }
-
-    // Whole vectors are quickest, so a few idle lanes walk along too.
-    spec (earlier_headings, earlier_reached) = (headings, @reached)
-    arcs.advance_all(train, edit headings[..busy.round_up(16)])
-    for lane, heading in headings { on[lane] = u32(max(heading, ~heading)) }
-    prove every lane in 0..lane_count { on[lane] == arc_under(headings[lane]) }
-    prove every lane in 0..busy { headings[lane] == step(train, earlier_headings[lane]) }
-    add_arcs(on[..busy], edit @reached)
-    proof all_step(
-      train,
-      earlier_reached,
-      @reached,
-      origins[..busy],
-      earlier_headings[..busy],
-      headings[..busy],
-      on[..busy],
-    )
-
-    // A lane that has arrived is given to the last busy one, which has been dealt with by then.
-    for group in reverse 0..lane_count / 64 {
-      invariant 0 <= busy <= lane_count and @follows(old self, train)
-      invariant is_accounted(start, exit, origins[..busy], @legs, linked, old linked)
-      invariant every lane in 0..busy {
-        has_stepped(train, @reached, origins[lane], headings[lane])
-      }
-
-      invariant every lane in 0..busy {
-        is_at_landmark(headings[lane]) == (lane < 64 * group and is_landmark(on[lane]))
-      }
-
-      var arrived = masks.bitmask_x64(k => is_landmark(on[64 * group + k]))
-      while arrived != 0 {
-        invariant 0 <= busy <= lane_count and @follows(old self, train)
-        invariant every lane in 0..busy {
-          is_at_landmark(headings[lane])
-            == if lane < 64 * group {
-              is_landmark(on[lane])
-            } else {
-              has_bit(arrived, lane - 64 * group)
-            }
-        }
-
-        lane = 64 * group + take_last_bit(edit arrived)
-        if lane >= busy { continue }
-
-        far_exit = exit_of(~Int(headings[lane]))
-        @legs.push((origins[lane], u32(far_exit)))
-        linked.add(far_exit)
-        busy -= 1
-        (headings[lane], origins[lane]) = (headings[busy], origins[busy])
-      }
-    }
+  var lanes = Lanes {
+    next_exit: start,
+    linked,
+    first_exit: proof_only(start),
+    linked_at_first: proof_only(linked),
   }
 
-  for lane, origin in origins[..busy] {
-    invariant @follows(old self, train)
-    invariant is_accounted(start, exit, origins[lane..busy], @legs, linked, old linked)
-    invariant every at in 0..busy { is_walking(train, @reached, origins[at], headings[at]) }
+  loop {
+    invariant @follows(old self, train) and lanes.account_for(@legs)
+    invariant lanes.are_walking(train, @reached)
 
-    if linked.has(origin) { continue }
-    far_exit = finish_leg(train, proof_only(origin), headings[lane], edit @reached)
+    @fill_lanes(train, edit lanes, end)
+    if lanes.busy < least_lanes { break }
+
+    @step_lanes(train, edit lanes)
+    @free_lanes(proof_only(train), edit lanes)
+  }
+
+  @finish_lanes(train, edit lanes)
+}
+
+// Legs that are being walked together. Each of the first `busy` lanes has set out by the exit in
+// `origins`, and has got as far as its heading. After a step, `on` has that heading's arc.
+type Lanes {
+  headings: [i32; lane_count] = [0; lane_count],
+  origins: [u32; lane_count] = [0; lane_count],
+  on: [u32; lane_count] = [0; lane_count],
+  busy: Int = 0,
+  next_exit: Int,
+  linked: Bits,  // These are exits whose legs have been walked from their other end.
+  first_exit: ProofOnly<Int>,
+  linked_at_first: ProofOnly<Bits>,
+}
+
+// Sets out by more exits, until every lane is busy or there are none left before `end`.
+inline fn Walker.fill_lanes(edit self, train: Train, edit lanes: Lanes, end: Int) {
+  proved require @is_sound(train) and end <= exit_count_of(train)
+  proved require lanes.account_for(@legs) and lanes.are_walking(train, @reached)
+  claim @follows(old self, train)
+  claim lanes.account_for(@legs) and lanes.are_walking(train, @reached)
+  claim lanes.busy == lane_count or lanes.next_exit >= end
+
+  while lanes.busy < lane_count and lanes.next_exit < end {
+    invariant @follows(old self, train) and lanes.account_for(@legs)
+    invariant lanes.are_walking(train, @reached)
+
+    (lane, exit) = (lanes.busy, lanes.next_exit)
+    proof sets_out(train, exit)
+    (lanes.headings[lane], lanes.origins[lane]) = (i32(heading_of(exit)), u32(exit))
+    @reached.add(arc_of(heading_of(exit)))
+    lanes.busy += Int(not lanes.linked.has(exit))
+    lanes.next_exit += 1
+  }
+}
+
+// Takes one step in every busy lane.
+inline fn Walker.step_lanes(edit self, train: Train, edit lanes: Lanes) {
+  proved require @is_sound(train) and lanes.are_walking(train, @reached)
+  claim @follows(old self, train) and lanes.have_stepped(train, @reached)
+  claim every lane in 0..lanes.busy {
+    is_at_landmark(lanes.headings[lane]) == is_landmark(lanes.on[lane])
+  }
+
+  // Whole vectors are quickest, so a few idle lanes walk along too.
+  busy = lanes.busy
+  arcs.advance_all(train, edit lanes.headings[..busy.round_up(16)])
+  for lane in 0..lane_count {
+    lanes.on[lane] = u32(max(lanes.headings[lane], ~lanes.headings[lane]))
+  }
+
+  prove every lane in 0..lane_count { lanes.on[lane] == arc_under(lanes.headings[lane]) }
+  prove every lane in 0..busy {
+    lanes.headings[lane] == step(train, (old lanes).headings[lane])
+  }
+
+  add_arcs(lanes.on[..busy], edit @reached)
+  proof all_step(
+    train,
+    (old self).reached,
+    @reached,
+    lanes.origins[..busy],
+    (old lanes).headings[..busy],
+    lanes.headings[..busy],
+    lanes.on[..busy],
+  )
+}
+
+// Ends the leg in each lane that has arrived at a landmark. Such a lane is given to the last busy
+// one, so this goes from the last lane to the first, and that one has been dealt with by then.
+inline fn Walker.free_lanes(edit self, train: ProofOnly<Train>, edit lanes: Lanes) {
+  proved require @is_sound(train)
+    and lanes.account_for(@legs)
+    and lanes.have_stepped(train, @reached)
+  proved require every lane in 0..lanes.busy {
+    is_at_landmark(lanes.headings[lane]) == is_landmark(lanes.on[lane])
+  }
+
+  claim @is_sound(train) and lanes.account_for(@legs) and lanes.are_walking(train, @reached)
+
+  for group in reverse 0..lane_count / 64 {
+    invariant @is_sound(train) and lanes.account_for(@legs) and lanes.have_stepped(train, @reached)
+    invariant every lane in 0..lanes.busy {
+      is_at_landmark(lanes.headings[lane]) == (lane < 64 * group and is_landmark(lanes.on[lane]))
+    }
+
+    var arrived = masks.bitmask_x64(k => is_landmark(lanes.on[64 * group + k]))
+    while arrived != 0 {
+      invariant @is_sound(train) and lanes.account_for(@legs)
+      invariant lanes.have_stepped(train, @reached)
+      invariant every lane in 0..lanes.busy {
+        is_at_landmark(lanes.headings[lane])
+          == if lane < 64 * group {
+            is_landmark(lanes.on[lane])
+          } else {
+            has_bit(arrived, lane - 64 * group)
+          }
+      }
+
+      lane = 64 * group + take_last_bit(edit arrived)
+      if lane >= lanes.busy { continue }
+
+      far_exit = exit_of(~Int(lanes.headings[lane]))
+      @legs.push((lanes.origins[lane], u32(far_exit)))
+      lanes.linked.add(far_exit)
+      last = lanes.busy - 1
+      (lanes.headings[lane], lanes.origins[lane]) = (lanes.headings[last], lanes.origins[last])
+      lanes.busy = last
+    }
+  }
+}
+
+// Walks the legs that are left in the lanes, one at a time.
+inline fn Walker.finish_lanes(edit self, train: Train, edit lanes: Lanes) {
+  proved require @is_sound(train)
+    and lanes.account_for(@legs)
+    and lanes.are_walking(train, @reached)
+  claim @follows(old self, train) and lanes.account_from(lanes.busy, @legs)
+
+  for lane in 0..lanes.busy {
+    invariant @follows(old self, train) and lanes.account_from(lane, @legs)
+    invariant lanes.are_walking(train, @reached)
+
+    origin = lanes.origins[lane]
+    if lanes.linked.has(origin) { continue }
+    far_exit = finish_leg(train, proof_only(origin), lanes.headings[lane], edit @reached)
     @legs.push((origin, u32(far_exit)))
-    linked.add(far_exit)
+    lanes.linked.add(far_exit)
   }
 }
 

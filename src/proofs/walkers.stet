@@ -148,27 +148,40 @@ spec fn has_exit(legs: [(u32, u32)], exit: Int) -> Bool {
   any leg in legs { leg.0 == exit or leg.1 == exit }
 }
 
-// The walker has only added arcs, and only those of legs, since it was as `before`.
-spec fn Walker.follows(self, before: Walker, train: Train) -> Bool {
-  includes(@reached, before.reached)
-    and has_only_traced(train, @reached)
-    and are_walked(train, @reached, @legs)
+// The walker's arcs are all those of legs, and it has the arcs of each leg that it lists.
+spec fn Walker.is_sound(self, train: Train) -> Bool {
+  has_only_traced(train, @reached) and are_walked(train, @reached, @legs)
 }
 
-// Each exit in the range has its leg already, or a lane that's walking it.
-spec fn is_accounted(
-  start: Int,
-  end: Int,
-  origins: [u32],
-  legs: [(u32, u32)],
-  linked: Bits,
-  at_first: Bits,
-) -> Bool {
-  (every exit: Int {
-    if linked.holds(exit) { at_first.holds(exit) or has_exit(legs, exit) }
-  })
-    and every exit in start..end {
-      at_first.holds(exit) or has_exit(legs, exit) or any origin in origins { origin == exit }
+// The walker has only added arcs, and only those of legs, since it was as `before`.
+spec fn Walker.follows(self, before: Walker, train: Train) -> Bool {
+  includes(@reached, before.reached) and @is_sound(train)
+}
+
+spec fn Lanes.are_walking(self, train: Train, reached: Bits) -> Bool {
+  0 <= @busy <= lane_count
+    and every lane in 0..@busy { is_walking(train, reached, @origins[lane], @headings[lane]) }
+}
+
+spec fn Lanes.have_stepped(self, train: Train, reached: Bits) -> Bool {
+  0 <= @busy <= lane_count
+    and every lane in 0..@busy { has_stepped(train, reached, @origins[lane], @headings[lane]) }
+}
+
+// No exit has been dropped: each one so far has its leg already, or a lane that's walking it.
+spec fn Lanes.account_for(self, legs: [(u32, u32)]) -> Bool { @account_from(0, legs) }
+
+// The same, without the lanes before this one.
+spec fn Lanes.account_from(self, first_lane: Int, legs: [(u32, u32)]) -> Bool {
+  0 <= first_lane <= @busy <= lane_count
+    and 0 <= @first_exit <= @next_exit
+    and (every exit: Int {
+      if @linked.holds(exit) { @linked_at_first.holds(exit) or has_exit(legs, exit) }
+    })
+    and every exit in @first_exit..@next_exit {
+      @linked_at_first.holds(exit)
+        or has_exit(legs, exit)
+        or any lane in first_lane..@busy { @origins[lane] == exit }
     }
 }
 
