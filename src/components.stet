@@ -57,15 +57,15 @@ pub simd fn Sweep.advance(edit self, train: Train, batch: Size, edit ended: List
     if ~tangled | run_ends == 0 { continue }
 
     kinds = arcs.kinds(train, index)
-    loose = kinds.broken & ~tangled
-    if loose != 0 { neighbors.find(train, index) }
+    untangled = kinds.broken & ~tangled
+    if untangled != 0 { neighbors.find(train, index) }
     bits.each_member(run_ends, 0, k => {
       (neighbors.lower[k], neighbors.higher[k]) = (@of_tangle.first_arc, @of_tangle.last_arc)
     })
 
     oriented = if @of_tangle.is_oriented { kinds.oriented | tangled } else { kinds.oriented }
-    if loose | run_ends != 0 {
-      @visit(u32(64 * index), loose | run_ends, oriented, neighbors, edit ended)
+    if untangled | run_ends != 0 {
+      @visit(u32(64 * index), untangled | run_ends, oriented, neighbors, edit ended)
     }
   }
 }

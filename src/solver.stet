@@ -6,7 +6,7 @@ import ./breakpoint_graph { Graph, spin_between, train_decides_graph }
 import ./hurdles { Hurdles }
 import ./oriented
 import ./parts
-import ./scoreboard
+import ./arc_scores
 import ./train { Spin, Train, is_in_order, replayed, row_decides_train }
 
 // The longest train that people work by hand.
@@ -106,8 +106,8 @@ fn choose_spins(take train: Train, take graph: Graph) -> List<Spin> {
   var spins = List<Spin>()
   total = graph.minimum()
   while spins.size < total {
-    if graph.hurdles.count == 0 and train.size() <= scoreboard.max_carriages {
-      scoreboard.solve(train, edit spins)
+    if graph.hurdles.count == 0 and train.size() <= arc_scores.max_scored_size {
+      arc_scores.solve(train, edit spins)
       break
     }
 

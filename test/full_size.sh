@@ -90,7 +90,7 @@ expect_equal "$(hint_for_ten_million easy)" "Spin 2666448-4494219. Then it takes
 expect_equal "$(hint_for_ten_million medium)" "Spin 2934098-7709934. Then it takes 9999988 more."
 expect_equal "$(hint_for_ten_million hard)" "Spin 1-3017925. Then it takes 9999982 more."
 
-# These are the longest train that the scoreboard takes, and the shortest that it doesn't.
+# These are the longest train that arc_scores.stet takes, and the shortest that it doesn't.
 solution_sum() { turntable deal -n "$1" --level "$2" --seed 1 | turntable solve | cksum; }
 expect_equal "$(solution_sum 32766 medium)" "107268730 368792"
 expect_equal "$(solution_sum 32767 easy)" "3570151765 50"

@@ -16,23 +16,29 @@ spec fn is_after_break(train: Train, sides: [Int], to: Int) -> Bool {
 }
 
 // Only arcs after a break have been removed. If they lead on to a landmark they all have been, and
-// its exit is loose.
-spec fn is_removed(train: Train, sides: [Int], before: Bits, reached: Bits, loose: [Int]) -> Bool {
+// its exit is stranded.
+spec fn is_removed(
+  train: Train,
+  sides: [Int],
+  before: Bits,
+  reached: Bits,
+  stranded: [Int],
+) -> Bool {
   includes(before, reached)
-    and (every exit in loose { is_exit(train, exit) })
+    and (every exit in stranded { is_exit(train, exit) })
     and (every arc: Int {
       if before.holds(arc) and not reached.holds(arc) {
         is_after_break(train, sides, arc) or is_after_break(train, sides, ~arc)
       }
     })
-    and every side in sides { is_cleared(train, side, reached, loose) }
+    and every side in sides { is_cleared(train, side, reached, stranded) }
 }
 
-spec fn is_cleared(train: Train, side: Int, reached: Bits, loose: [Int]) -> Bool {
+spec fn is_cleared(train: Train, side: Int, reached: Bits, stranded: [Int]) -> Bool {
   (every to: Int {
     if leads(train, side, to) { not is_at_landmark(to) }
   })
-    or ((any exit in loose { leads(train, side, ~start_of(exit)) }) and every to: Int {
+    or ((any exit in stranded { leads(train, side, ~start_of(exit)) }) and every to: Int {
       if leads(train, side, to) { not reached.holds(arc_under(to)) }
     })
 }
@@ -126,22 +132,23 @@ proof fn walk_is_shared(one: Train, other: Train, sides: [Int], from: Int, to: I
   }
 }
 
-proof fn landmark_after_break_is_loose(
+proof fn landmark_after_break_is_stranded(
   train: Train,
   side: Int,
   reached: Bits,
-  loose: [Int],
+  stranded: [Int],
   exit: Int,
 ) {
-  require is_cleared(train, side, reached, loose), every each in loose { is_exit(train, each) }
+  require is_cleared(train, side, reached, stranded),
+    every each in stranded { is_exit(train, each) }
   require is_exit(train, exit), leads(train, side, ~start_of(exit))
-  claim loose.has(exit)
+  claim stranded.has(exit)
   claim every to: Int {
     if leads(train, side, to) { not reached.holds(arc_under(to)) }
   }
 
   exit_is_at_landmark(train, exit)
-  prove every each in loose {
+  prove every each in stranded {
     if leads(train, side, ~start_of(each)) { each == exit }
   } by {
     exit_is_at_landmark(train, each)
@@ -186,15 +193,15 @@ proof fn whole_leg_stays(
   sides: [Int],
   was: Bits,
   reached: Bits,
-  loose: [Int],
+  stranded: [Int],
   exit: Int,
   far_exit: Int,
 ) {
   require differ_at(before, after, sides),
     differ_at(after, before, sides),
     exit_count_of(after) == exit_count_of(before)
-  require is_removed(before, sides, was, reached, loose)
-  require is_walked(before, was, exit, far_exit), not loose.has(exit)
+  require is_removed(before, sides, was, reached, stranded)
+  require is_walked(before, was, exit, far_exit), not stranded.has(exit)
   claim is_kept(after, reached, exit, far_exit)
 
   (start, far_start) = (start_of(exit), start_of(far_exit))
@@ -202,7 +209,7 @@ proof fn whole_leg_stays(
   exit_is_at_landmark(before, far_exit)
   prove every side in sides { not leads(before, side, ~start) } by {
     if leads(before, side, ~start) {
-      landmark_after_break_is_loose(before, side, reached, loose, exit)
+      landmark_after_break_is_stranded(before, side, reached, stranded, exit)
     }
   }
 
@@ -224,13 +231,13 @@ proof fn kept_arc_is_traced(
   sides: [Int],
   was: Bits,
   reached: Bits,
-  loose: [Int],
+  stranded: [Int],
   exit: Int,
   far_exit: Int,
   to: Int,
 ) {
   require differ_at(before, after, sides), exit_count_of(after) == exit_count_of(before)
-  require is_removed(before, sides, was, reached, loose), is_leg(before, exit, far_exit)
+  require is_removed(before, sides, was, reached, stranded), is_leg(before, exit, far_exit)
   require to == start_of(exit) or runs_to(before, start_of(exit), to), reached.holds(arc_under(to))
   claim is_traced(after, arc_under(to))
 
@@ -245,35 +252,35 @@ proof fn kept_arc_is_traced(
   }
 }
 
-// Each exit that isn't loose still has its leg, and each landmark is in the set or has a loose
-// exit.
-spec fn lack_only_loose(train: Train, links: [u32], reached: Bits, loose: [Int]) -> Bool {
+// Each exit that isn't stranded still has its leg, and each landmark is in the set or has a
+// stranded exit.
+spec fn lack_only_stranded(train: Train, links: [u32], reached: Bits, stranded: [Int]) -> Bool {
   links.size == exit_count_of(train) and every exit, far_exit in links {
-    (loose.has(exit) or is_kept(train, reached, exit, far_exit))
+    (stranded.has(exit) or is_kept(train, reached, exit, far_exit))
       and (reached.holds(arc_under(start_of(exit)))
-        or any each in loose { arc_under(start_of(each)) == arc_under(start_of(exit)) })
+        or any each in stranded { arc_under(start_of(each)) == arc_under(start_of(exit)) })
   }
 }
 
-proof fn removed_landmark_is_loose(
+proof fn removed_landmark_is_stranded(
   train: Train,
   sides: [Int],
   was: Bits,
   reached: Bits,
-  loose: [Int],
+  stranded: [Int],
   to: Int,
 ) {
-  require is_removed(train, sides, was, reached, loose),
+  require is_removed(train, sides, was, reached, stranded),
     is_on(train, to),
     is_at_landmark(to),
     is_after_break(train, sides, to)
-  claim any each in loose { arc_under(start_of(each)) == arc_under(to) }
+  claim any each in stranded { arc_under(start_of(each)) == arc_under(to) }
 
   landmark_has_exit(train, ~to)
   prove every side in sides {
-    if leads(train, side, to) { loose.has(exit_for(~to)) }
+    if leads(train, side, to) { stranded.has(exit_for(~to)) }
   } by {
-    landmark_after_break_is_loose(train, side, reached, loose, exit_for(~to))
+    landmark_after_break_is_stranded(train, side, reached, stranded, exit_for(~to))
   }
 }
 
@@ -283,36 +290,36 @@ proof fn other_legs_stay(
   spin: Spin,
   was: Landmarks,
   reached: Bits,
-  loose: [Int],
+  stranded: [Int],
 ) {
   spec sides = sides_of(before, spin)
 
   require after.is_spun_from(before, spin),
     was.are_of(before),
-    is_removed(before, sides, was.reached, reached, loose)
+    is_removed(before, sides, was.reached, reached, stranded)
 
   claim exit_count_of(after) == exit_count_of(before)
-  claim has_only_traced(after, reached) and lack_only_loose(after, was.links, reached, loose)
+  claim has_only_traced(after, reached) and lack_only_stranded(after, was.links, reached, stranded)
 
   spin_differs_at_sides(before, after, spin)
   prove every exit, far_exit in was.links {
-    if not loose.has(exit) { is_kept(after, reached, exit, far_exit) }
+    if not stranded.has(exit) { is_kept(after, reached, exit, far_exit) }
   } by {
-    whole_leg_stays(before, after, sides, was.reached, reached, loose, exit, far_exit)
+    whole_leg_stays(before, after, sides, was.reached, reached, stranded, exit, far_exit)
   }
 
   prove every exit in 0..was.links.size {
     reached.holds(arc_under(start_of(exit)))
-      or any each in loose { arc_under(start_of(each)) == arc_under(start_of(exit)) }
+      or any each in stranded { arc_under(start_of(each)) == arc_under(start_of(exit)) }
   } by {
     start = start_of(exit)
     exit_is_at_landmark(before, exit)
     if is_after_break(before, sides, start) {
-      removed_landmark_is_loose(before, sides, was.reached, reached, loose, start)
+      removed_landmark_is_stranded(before, sides, was.reached, reached, stranded, start)
     }
 
     if is_after_break(before, sides, ~start) {
-      removed_landmark_is_loose(before, sides, was.reached, reached, loose, ~start)
+      removed_landmark_is_stranded(before, sides, was.reached, reached, stranded, ~start)
     }
   }
 
@@ -340,7 +347,7 @@ proof fn other_legs_stay(
         sides,
         was.reached,
         reached,
-        loose,
+        stranded,
         exit,
         was.links[exit],
         to,
@@ -353,16 +360,16 @@ proof fn all_legs_are_back(
   train: Train,
   earlier_links: [u32],
   kept: Bits,
-  loose: [Int],
+  stranded: [Int],
   now: Landmarks,
 ) {
-  require lack_only_loose(train, earlier_links, kept, loose),
-    every exit in loose { is_exit(train, exit) }
+  require lack_only_stranded(train, earlier_links, kept, stranded),
+    every exit in stranded { is_exit(train, exit) }
   require now.links.size == earlier_links.size,
     includes(now.reached, kept),
     has_only_traced(train, now.reached)
   require every exit, far_exit in now.links {
-    if loose.has(exit) {
+    if stranded.has(exit) {
       is_walked(train, now.reached, exit, far_exit)
     } else {
       far_exit == earlier_links[exit]
@@ -371,7 +378,7 @@ proof fn all_legs_are_back(
 
   claim now.are_of(train)
 
-  prove every exit in loose { now.reached.holds(arc_under(start_of(exit))) }
+  prove every exit in stranded { now.reached.holds(arc_under(start_of(exit))) }
 
   prove every exit, far_exit in now.links { is_walked(train, now.reached, exit, far_exit) } by {
     exit_is_at_landmark(train, exit)

@@ -12,14 +12,14 @@ import cpu/simd512
 import ./oriented
 import ./train { Spin, Train }
 
-// A longer train's points don't fit 16 bits.
-pub const max_carriages = 32_766
+// A longer train's points don't fit 16 bits, so the solver has to choose its spins one at a time.
+pub const max_scored_size = 32_766
 
 const lanes = 32
 
 // Carriages that have come together are coupled into one now and then, and renumbered. The fixed
 // carriages at the ends are included, and place p has the points 2p and 2p + 1.
-type Board {
+type ScoredTrain {
   // These are by place. A length counts the original carriages.
   numbers: List<u16>,
   lengths: List<u16>,
@@ -36,25 +36,25 @@ type Board {
 const padding: u16 = 1
 
 pub fn solve(train: Train, edit spins: List<Spin>) {
-  require train.size() <= max_carriages
+  require train.size() <= max_scored_size
 
-  var board = Board(train), since_coupling = 0
-  var best_point = board.rescore(0, 0)
+  var scored = ScoredTrain(train), since_coupling = 0
+  var best_point = scored.rescore(0, 0)
   while best_point is some(point) {
-    spin = board.spin_of(point)
-    spins.push(board.uncoupled(spin))
-    best_point = board.spin(spin)
+    spin = scored.spin_of(point)
+    spins.push(scored.uncoupled(spin))
+    best_point = scored.spin(spin)
 
     // Coupling costs about as much as a few spins, and makes each later one cheaper.
     since_coupling += 1
-    if since_coupling * since_coupling > 12 * board.numbers.size {
-      board.couple()
-      (best_point, since_coupling) = (board.rescore(0, 0), 0)
+    if since_coupling * since_coupling > 12 * scored.numbers.size {
+      scored.couple()
+      (best_point, since_coupling) = (scored.rescore(0, 0), 0)
     }
   }
 }
 
-fn Board.new(train: Train) -> Board {
+fn ScoredTrain.new(train: Train) -> ScoredTrain {
   size = train.size() + 2
   padded_size = size.round_up(lanes) + 2
   var fronts = List.filled(padded_size, padding), scores = oriented.all_scores(train)
@@ -64,7 +64,7 @@ fn Board.new(train: Train) -> Board {
   }
 
   scores.grow_to(padded_size, 0)
-  Board {
+  ScoredTrain {
     numbers: List.filled_by(size, place => u16(train.carriage_at(place).abs())),
     lengths: List.filled(size, 1),
     fronts,
@@ -75,13 +75,13 @@ fn Board.new(train: Train) -> Board {
 }
 
 // The spin that breaks the gaps at both ends of the arc whose right end is this point.
-fn Board.spin_of(self, right: u16) -> Spin {
+fn ScoredTrain.spin_of(self, right: u16) -> Spin {
   number = Int(@numbers[right / 2])
   left = if @fronts[number] == right { @fronts[number + 1] ^ 1 } else { @fronts[number - 1] }
   Spin { start: (left - 1) / 2, end: (right - 1) / 2 }
 }
 
-simd fn Board.uncoupled(self, spin: Spin) -> Spin {
+simd fn ScoredTrain.uncoupled(self, spin: Spin) -> Spin {
   start = total_length(@lengths[..spin.start + 1]) - 1
   Spin { start, end: start + total_length(@lengths[spin.start + 1..spin.end + 1]) }
 }
@@ -94,7 +94,7 @@ inline fn total_length(lengths: [u16]) -> Int {
 }
 
 // Returns the next best arc's right end.
-fn Board.spin(edit self, spin: Spin) -> u16? {
+fn ScoredTrain.spin(edit self, spin: Spin) -> u16? {
   (first_point, end_point) = (u16(2 * spin.start + 2), u16(2 * spin.end + 2))
   @move_carriages(first_point, end_point)
 
@@ -105,10 +105,10 @@ fn Board.spin(edit self, spin: Spin) -> u16? {
   @rescore(end_point, outside)
 }
 
-fn Board.row_count(self) -> Size { @numbers.size.ceil_div(lanes) }
+fn ScoredTrain.row_count(self) -> Size { @numbers.size.ceil_div(lanes) }
 
 // Turns a stretch of points around. Each carriage's sum starts as the gains of its flipped arcs.
-simd fn Board.move_carriages(edit self, first_point: u16, end_point: u16) {
+simd fn ScoredTrain.move_carriages(edit self, first_point: u16, end_point: u16) {
   simd512.enable()
   @numbers[first_point / 2..end_point / 2].reverse()
   @lengths[first_point / 2..end_point / 2].reverse()
@@ -157,7 +157,7 @@ inline fn add_to_both(edit running: u64, edit item: i16) {
 
 // Mends the scores by the sums, which run from the point `origin`. Returns the right end of the
 // best oriented arc, which is the lowest if several are as good.
-simd fn Board.rescore(edit self, origin: u16, flipped_gain: i16) -> u16? {
+simd fn ScoredTrain.rescore(edit self, origin: u16, flipped_gain: i16) -> u16? {
   simd512.enable()
   size = @row_count() * lanes
   (fronts, flipped, sums) = (@fronts[..size + 1], @flipped[..size + 2], @sums[..size + 1])
@@ -206,7 +206,7 @@ simd fn Board.rescore(edit self, origin: u16, flipped_gain: i16) -> u16? {
 }
 
 // Drops the unbroken arcs. They cross nothing, so no score changes.
-fn Board.couple(edit self) {
+fn ScoredTrain.couple(edit self) {
   var new_numbers = List.filled(@numbers.size, u16(0)), size = 0
   for number, edit new_number in new_numbers {
     new_number = u16(size)
