@@ -1,8 +1,10 @@
-"""Times builds of the program on the load in TICKET.md, and checks that they print the same.
+"""Times builds of the program side by side, and checks that they print the same.
 
     python3 bench/load.py FOLDER PROGRAM...
 
-The trains are written to FOLDER on the first run, and take about 1 GB.
+It prints each program's mean time for each command and size in LOADS, over the mix of trains in
+KINDS. The table of speeds in README.md comes from it. The trains are written to FOLDER on the first
+run, and take about 1 GB.
 """
 import os
 import random

@@ -1,6 +1,10 @@
 #!/bin/sh
-# Runs the built program on trains as long as SPEC.md speaks of, and gives each command 5 seconds.
-# That takes the optimized build, so run it by `stet test --thorough --scripts`.
+# Runs the built program on long trains, and gives each command 5 seconds. That takes the optimized
+# build, so run it by `stet test --thorough --scripts`.
+#
+# It covers the sizes in SPEC.md, dealing a million carriages to order, answers for up to ten
+# million, and a long train's refusals and byte-order marks. Those are all in one script because
+# scripts run side by side, and would slow each other down.
 set -eu
 . "$(dirname "$0")/helpers.sh"
 
@@ -41,6 +45,8 @@ solve_and_check() {
   expect_equal "$(cat verdict)" "Solved in $minimum spins, the fewest possible!"
 }
 
+# --- The sizes in SPEC.md: a minimum for 100,000 carriages, and a solution for a few hundred
+
 towers 16667 > fortress
 expect_equal "$(turntable minimum < fortress)" 83336
 turntable hint < fortress | grep -q 'Then it takes 83335 more'
@@ -63,6 +69,8 @@ solve_and_check fortress
 nest 300 > nested
 solve_and_check nested
 
+# --- Dealing a million carriages to order
+
 # Deals a puzzle of this size, minimum and obstacle, and reads those back from its explanation.
 deal_and_measure() {
   turntable deal -n "$1" --fewest "$2" --obstacle "$3" --seed 1 > train
@@ -77,6 +85,8 @@ for size in 999999 1000000; do
   for fewest in 3 4 500000 $size $((size + 1)); do deal_and_measure $size $fewest hurdle; done
   for fewest in 16 17 500000 999997 999998; do deal_and_measure $size $fewest fortress; done
 done
+
+# --- Answers far beyond the sizes in SPEC.md
 
 # This attempt moves a billion carriages.
 seq 100000 > train
@@ -97,6 +107,8 @@ expect_equal "$(solution_sum 32767 easy)" "3570151765 50"
 
 towers 166667 | turntable hint | grep -q 'Then it takes 833335 more'
 nest 333334 | turntable hint | grep -q 'Then it takes 666669 more'
+
+# --- A long train's refusals and byte-order marks
 
 # However the cores share out a long train, its first fault is the one that's named.
 run_with_words() {
