@@ -35,6 +35,11 @@ pub fn Hurdles.first_simple(self) -> Int? { @all.first_not_in(@supers) }
 
 pub fn Hurdles.is_fortress(self) -> Bool { @count % 2 == 1 and @first_simple() is none }
 
+// One core sweeps batches into half of the buffers, while another counts those in the other half.
+// They wait for each other at every swap. A batch is short and its work is uneven, so they swap
+// only after 16. No answer depends on this.
+const buffer_count = 32
+
 // `tangle` has the arcs of some cycles that are known to be in one component.
 pub fn find(train: Train, take tangle: Bits?, part_count: PartCount) -> Hurdles {
   var sweep = Sweep(train, tangle), census = Census(arcs.count(train))
@@ -46,7 +51,7 @@ pub fn find(train: Train, take tangle: Bits?, part_count: PartCount) -> Hurdles 
       census.add_all(ended, train)
     }
   } else {
-    var buffers = List.filled(32, List<Ended>())
+    var buffers = List.filled(buffer_count, List<Ended>())
     _ = buffers.pipeline(
       batch_count,
       (batch, edit ended) => {

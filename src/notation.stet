@@ -21,6 +21,10 @@ pub fn parse_train(text: Str) -> Train {
   Train(carriages)
 }
 
+// A stretch of text is cut this far short of the scanner's limit, and then goes on to the end of
+// its word. That leaves room for any carriage, unless it has many zeros in front.
+const room_for_word = 16
+
 // Adds the text's carriages to the list.
 pub fn parse_carriages(text: [u8], edit carriages: List<Carriage>) {
   claim succeeds == not numbers_in(text).has(0)
@@ -33,7 +37,7 @@ pub fn parse_carriages(text: [u8], edit carriages: List<Carriage>) {
     invariant numbers_in(rest).has(0) == numbers_in(text).has(0)
 
     // A stretch ends with a whole word, so it only outgrows the scanner if that word is long.
-    least = min(rest.size, short_numbers.max_bytes - 16)
+    least = min(rest.size, short_numbers.max_bytes - room_for_word)
     stretch = rest[..least + rest[least..].find_in_or_end(separators)]
     proof words.split_at_break(rest, stretch.size)
     if stretch.size > short_numbers.max_bytes or not scanner.scan(stretch, edit carriages) {

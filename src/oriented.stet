@@ -164,6 +164,10 @@ fn Block.new(block_bits: BlockBits) -> Block {
 
 fn Block.size(self) -> Size { @partners.size }
 
+// An arc is oriented if its two points are both even or both odd. Every 64 points begin with an
+// even one, so these bits are the odd points, for which a test for an even partner is turned over.
+const odd_points: u64 = 0xaaaa_aaaa_aaaa_aaaa
+
 // Beyond the train, the arcs are unbroken.
 simd fn Block.load(edit self, train: Train, number: Size) {
   simd512.enable()
@@ -172,7 +176,7 @@ simd fn Block.load(edit self, train: Train, number: Size) {
   for index, edit group in @groups {
     (partners, first) = (@partners.chunk(index, 64), i32(@start + 64 * index))
     group = Group {
-      oriented: masks.bitmask_x64(k => partners[k] & 1 == 0) ^ 0xaaaa_aaaa_aaaa_aaaa,
+      oriented: masks.bitmask_x64(k => partners[k] & 1 == 0) ^ odd_points,
       ending: masks.bitmask_x64(k => partners[k] < first | i32(k)),
       unbroken: masks.bitmask_x64(k => partners[k] ^ 1 == first | i32(k)),
     }

@@ -11,19 +11,24 @@ pub const max_bytes = 2048
 const max_words = max_bytes / 2
 const margin = 8
 
+// Words are loaded a dozen at a time, which in a long train is usually all that a block of 64 bytes
+// has. At most 32 end in a block, and this rounds that up to three dozen. The lists have that much
+// room after their last word, since a dozen is always loaded whole.
+const max_loads = 36
+
 // Scratch space. A word is kept as the 8 bytes that end with it, with its last digit lowest.
 pub type Scanner {
   padded: [u8; margin + max_bytes + 128],
-  words: [u64; max_words + 36],
-  numbers: [i32; max_words + 36],
+  words: [u64; max_words + max_loads],
+  numbers: [i32; max_words + max_loads],
 }
   claim every at in 0..margin { @padded[at] == 0 }
 
 pub fn Scanner.new() -> Scanner {
   Scanner {
     padded: [0; margin + max_bytes + 128],
-    words: [0; max_words + 36],
-    numbers: [0; max_words + 36],
+    words: [0; max_words + max_loads],
+    numbers: [0; max_words + max_loads],
   }
 }
 
@@ -83,7 +88,7 @@ inline fn Scanner.find_words(edit self, text: [u8]) -> Int? {
     (last_digits, last_signs) = (digits, signs)
 
     spec before = @words
-    load_tails(@padded, at, ends, edit @words[count..count + 36])
+    load_tails(@padded, at, ends, edit @words[count..count + max_loads])
     proof block_adds_its_tails(text, @padded, at, ends, before, @words)
     count += ends.count_ones()
   }
@@ -102,13 +107,13 @@ inline fn shifted(mask: u64, previous_mask: u64) -> u64 {
 
 // Loads a word for each of a block's ends.
 inline fn load_tails(padded: [u8], at: Size, ends: u64, edit words: [u64]) {
-  proved require ends.count_ones() <= 36, words.size == 36, at + 72 <= padded.size
+  proved require ends.count_ones() <= max_loads, words.size == max_loads, at + 72 <= padded.size
   claim has_loads(words, padded, at, ends, 64)
 
   // A fixed number of passes is easier to predict. Any extra words are written over later.
   var left = ends
   proof bits_only_grow(ends)
-  for dozen in 0..3 {
+  for dozen in 0..max_loads / 12 {
     invariant is_left_after(left, ends, 12 * dozen)
     invariant has_loads(words, padded, at, ends, masks.first_set_bit(left))
 

@@ -111,7 +111,7 @@ fn choose_spins(take train: Train, take graph: Graph) -> List<Spin> {
       break
     }
 
-    if graph.hurdles.count > 3 and gap_to_cut(graph.hurdles) is none {
+    if graph.hurdles.count > few_hurdles and gap_to_cut(graph.hurdles) is none {
       merges = merges_of(graph.hurdles)
       train = train.after(merges)
       graph = Graph(train)
@@ -148,12 +148,18 @@ fn gap_to_cut(hurdles: Hurdles) -> Int? {
   if hurdles.count % 2 == 1 { hurdles.first_simple() } else { none }
 }
 
-// Returns what choose_spin would choose, until at most three hurdles are left. With more than that,
-// a merge only moves the other hurdles, and leaves none to cut, so there's no need for a new graph.
+// With more hurdles than this, a merge only moves the others, and leaves none to cut.
+const few_hurdles = 3
+
+// Returns what choose_spin would choose, until only a few hurdles are left. Up to then, there's no
+// need for a new graph.
 simd fn merges_of(hurdles: Hurdles) -> List<Spin> {
+  // From `first` on, the list has two gaps for each hurdle that's left.
   var gaps = hurdles.end_gaps(), spins = List<Spin>(), first = 0
-  while gaps.size - first > 2 * 3 {
-    opposite = first + (gaps.size - first) / 4 * 2
+  while gaps.size - first > 2 * few_hurdles {
+    // This is the first gap of the hurdle that's halfway along, as in choose_spin.
+    hurdles_left = (gaps.size - first) / 2
+    opposite = first + 2 * (hurdles_left / 2)
     spins.push(spin_between(gaps[first], gaps[opposite]))
 
     // Those between the two are turned around, and take the opposite one's room in the list.
@@ -161,7 +167,7 @@ simd fn merges_of(hurdles: Hurdles) -> List<Spin> {
     edit between = gaps[first + 2..opposite + 2]
     between.reverse()
     for edit gap in between { gap = mirror - gap }
-    first += 4
+    first += 4  // Two hurdles are gone, with two gaps each.
   }
 
   spins

@@ -53,6 +53,9 @@ fn scramble(
     :clear => knots.loose(fewest, edit rng)
     :hurdle => {
       var share = if fewest == size + 1 { fewest } else { rng.between(3, fewest) }
+
+      // Hurdles alone can't take 4 spins: one stuck knot takes an odd number, and two take at
+      // least 6. So the loose knot gets that spin.
       if share == 4 { share = 3 }
       with_loose_knot(hurdles(share, edit rng), fewest - share, edit rng)
     }

@@ -184,8 +184,10 @@ proof fn block_adds_its_tails(
 
   require 0 <= at <= text.size, is_padded(padded, text)
   require every k in 0..64 { has_bit(ends, k) == is_end(text, at + k) }
-  require count + 36 <= words.size == before.size, every k in 0..count { words[k] == before[k] }
-  require has_tails(before, text, at), has_loads(words[count..count + 36], padded, at, ends, 64)
+  require count + max_loads <= words.size == before.size,
+    every k in 0..count { words[k] == before[k] }
+  require has_tails(before, text, at),
+    has_loads(words[count..count + max_loads], padded, at, ends, 64)
 
   claim has_tails(words, text, at + 64)
   claim ends_before(text, at + 64) == count + ends.count_ones()
