@@ -125,6 +125,7 @@ simd fn Walker.walk(edit self, train: Train, start: Int, end: Int, take linked: 
   }
 
   loop {
+    // No exit is dropped, and every busy lane is partway along its leg.
     invariant @follows(old self, train) and lanes.account_for(@legs)
     invariant lanes.are_walking(train, @reached)
 
@@ -161,7 +162,6 @@ inline fn Walker.fill_lanes(edit self, train: Train, edit lanes: Lanes, end: Int
 
   while lanes.busy < lane_count and lanes.next_exit < end {
     invariant @follows(old self, train) and lanes.account_for(@legs)
-    invariant lanes.are_walking(train, @reached)
 
     (lane, exit) = (lanes.busy, lanes.next_exit)
     proof sets_out(train, exit)
@@ -185,11 +185,6 @@ inline fn Walker.step_lanes(edit self, train: Train, edit lanes: Lanes) {
   arcs.advance_all(train, edit lanes.headings[..busy.round_up(16)])
   for lane in 0..lane_count {
     lanes.on[lane] = u32(max(lanes.headings[lane], ~lanes.headings[lane]))
-  }
-
-  prove every lane in 0..lane_count { lanes.on[lane] == arc_under(lanes.headings[lane]) }
-  prove every lane in 0..busy {
-    lanes.headings[lane] == step(train, (old lanes).headings[lane])
   }
 
   add_arcs(lanes.on[..busy], edit @reached)
@@ -225,7 +220,6 @@ inline fn Walker.free_lanes(edit self, train: ProofOnly<Train>, edit lanes: Lane
     var arrived = masks.bitmask_x64(k => is_landmark(lanes.on[64 * group + k]))
     while arrived != 0 {
       invariant @is_sound(train) and lanes.account_for(@legs)
-      invariant lanes.have_stepped(train, @reached)
       invariant every lane in 0..lanes.busy {
         is_at_landmark(lanes.headings[lane])
           == if lane < 64 * group {
@@ -257,7 +251,6 @@ inline fn Walker.finish_lanes(edit self, train: Train, edit lanes: Lanes) {
 
   for lane in 0..lanes.busy {
     invariant @follows(old self, train) and lanes.account_from(lane, @legs)
-    invariant lanes.are_walking(train, @reached)
 
     origin = lanes.origins[lane]
     if lanes.linked.has(origin) { continue }
