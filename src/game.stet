@@ -67,7 +67,7 @@ pub fn Game.answer(edit self, line: Str) -> Reply {
     "undo" => if @spins.pop() is none { messages.nothing_to_undo() } else { @after_move() }
     "quit" => {
       @has_quit = true
-      messages.farewell(@train())
+      messages.farewell(notation.train_text(@train()))
     }
     else => @make_spins(line)
   }

@@ -152,7 +152,7 @@ fn run(command: Command) -> u8 {
       train = if carriages.is_empty() { deal(options) } else { read_train(carriages) }
       if not play(train) { return exit_unsolved }
     }
-    :deal(options) => print(messages.puzzle(deal(options)))
+    :deal(options) => print(messages.puzzle(notation.train_text(deal(options))))
     :show(carriages) => print(messages.picture(read_train(carriages)))
     :minimum(carriages, options) => {
       graph = Graph(read_train(carriages))

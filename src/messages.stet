@@ -4,7 +4,7 @@ import io
 import printf
 import ./breakpoint_graph { Graph }
 import ./drawing
-import ./notation { Mistake, spin_text, spins_text, train_text }
+import ./notation { Mistake, spin_text, spins_text }
 import ./referee { Verdict }
 import ./request { Impossible, SpinRange, min_fortress_size }
 import ./solver { Hint }
@@ -85,7 +85,8 @@ pub fn chosen_seed(seed: Int) -> LogLine { "Dealt with --seed {seed}" }
 
 pub fn help(lines: [LogLine]) -> Reply { Reply { text: lines.map(line => "{line}\n").join("") } }
 
-pub fn puzzle(train: Train) -> Reply { Reply { text: "{train_text(train)}\n" } }
+// This is handed the train's text, so that a long train can be freed before the text is copied.
+pub fn puzzle(train_text: Str) -> Reply { Reply { text: "{train_text}\n" } }
 
 pub fn picture(take train: Train) -> Reply { Reply { drawn: train } }
 
@@ -180,6 +181,7 @@ pub fn apology(reason: Mistake) -> Reply {
   Reply { text: "Sorry, {printf.replace_control_chars(mistake(reason))}.\n" }
 }
 
-pub fn farewell(train: Train) -> Reply {
-  Reply { text: "To pick up from here, play {train_text(train)}\n" }
+// This is handed the train's text, for the same reason as `puzzle` is.
+pub fn farewell(train_text: Str) -> Reply {
+  Reply { text: "To pick up from here, play {train_text}\n" }
 }
