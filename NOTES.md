@@ -11,7 +11,7 @@
 8. The counts in a verdict are those of the attempt that was made, without any spins that were undone. Every game that ends with the train in order gets exactly one verdict, even if `undo` wins it.
 9. A dealt puzzle is never solved already, and the same seed deals it again. It has exactly the size, and any minimum and obstacle, that were asked for.
 10. A request is refused as impossible only if no such puzzle exists.
-11. When a reader goes away, as in `show | head`, the program ends quietly by SIGPIPE. For every other lost output, even the help, the exit code is 3.
+11. When a reader goes away, as in `show | head`, the program ends quietly by SIGPIPE. For every other lost output, even the help, the exit code is 3. That includes a closed pipe if the caller has SIGPIPE ignored.
 
 ## Other rules
 ### Reading
@@ -28,17 +28,11 @@
 
 ### Dealing
 - A dealt puzzle has at least 2 carriages, so `-n 1` is refused as a wrong size, whatever else is asked for.
-- Without `--fewest` or `--obstacle`, the default is 7 carriages at the medium level.
-- Without `--seed`, dealing names its seed on standard error.
 - When the seed chooses the minimum or the obstacle, it chooses evenly among those that the size allows.
 - A puzzle that's dealt to order isn't drawn from all that would fit. It has one or two hurdles for `hurdle` and three for `fortress`, and the rest of its disorder is a single cycle.
 - A `--fewest` that isn't 1 to 1,000,000,001 is refused as a wrong option, before the size is looked at. If no size can meet a request without `-n`, the refusal gives that obstacle's row for a billion carriages.
 
-### Playing and drawing
-- In a game, a hint costs nothing, and the end of input quits.
+### Playing and output
+- The end of input quits a game.
 - The prompt skips a byte-order mark at the start of each line.
 - `check`, `hint` and `solve` draw only trains of up to 22 carriages. `show` and `play` draw any, in rows of up to 80 columns, and print each row as it's drawn. `show` prints nothing for a refused train.
-
-### The machine
-- If memory runs out, the exit code is 102.
-- If SIGPIPE is ignored, a reader that goes away counts as any other lost output.

@@ -1,30 +1,61 @@
 # Turntable Train Puzzle
 
-Put a train in order, with every carriage facing forward. Your only move is to roll a stretch of
-carriages onto a turntable and spin it, which reverses both their order and the way each faces. The
-program finds the fewest spins possible, from the cycles, hurdles and fortress of the train's
-Hannenhalli-Pevzner breakpoint graph.
+This is a puzzle that you play in a terminal. You have to put a train in order, with every carriage
+facing forward. Your only move is to roll a stretch of carriages onto a turntable and spin it, which
+reverses both their order and the way each faces.
 
-Build it with `stet build -o turntable`, and then:
+The program deals puzzles, checks your attempts, gives hints and prints shortest solutions. It finds
+the fewest spins possible from the cycles, hurdles and fortress of the train's Hannenhalli-Pevzner
+breakpoint graph.
 
-    $ ./turntable hint 3 -1 2
-    Spin 1-2. Then it takes 2 more.
+## Playing a puzzle
+Build the program, and give it a train:
+
+    $ stet build -o turntable
+    $ ./turntable play 3 -1 2
+
+A train is written as its carriages' numbers, from 1 up, with a minus on each that faces backward
+(to the left). A spin is the first and last *place* of its stretch, as in `2-3`, or just one place.
+The places are drawn below the train. In this game, the player types `1-2`, then `3`, and then
+`2-3`:
+
+    Put the train in order, all facing right. It can be done in 3 spins.
+    Type the places to spin, as in 2-4 or 3, or else hint, check, undo or quit.
      ___   ___   ___
     | 3 >-< 1 |-| 2 >
     _o_o___o_o___o_o_
-    \=========/
      (1)   (2)   (3)
 
-A train is its carriages' numbers, from 1 up, with a minus on each that faces backward (to the
-left). Give it as arguments or, except to `play`, on standard input. A spin is the first and last
-*place* of its stretch, as in `2-3`, or just one place. Separate either with spaces, commas or lines.
+    Spin 1> 1-2
+     ___   ___   ___
+    | 1 >-< 3 |-| 2 >
+    _o_o___o_o___o_o_
+     (1)   (2)   (3)
 
-Put the train before `--spins`, and several spins in quotes. Spins without quotes can't be told from
-carriages, so `check` and `hint` refuse a carriage that follows `--spins SPINS` or `--spins=SPINS`,
-unless a lone `--` comes before it. Carriages may follow `--spins-file PATH`.
+    Spin 2> 3
+     ___   ___   ___
+    | 1 >-< 3 |-< 2 |
+    _o_o___o_o___o_o_
+     (1)   (2)   (3)
 
-One UTF-8 byte-order mark is skipped at the very start of a train on standard input, or of a spins
-file. A second mark there, or one anywhere else in them or in an argument, is refused.
+    Spin 3> 2-3
+    Solved in 3 spins, the fewest possible!
+     ___   ___   ___
+    | 1 >-| 2 >-| 3 >
+    _o_o___o_o___o_o_
+     (1)   (2)   (3)
+
+At the prompt, `hint` suggests a spin, `check` says how you're doing, `undo` takes back your last
+spin, and `quit` leaves the game. A hint costs nothing, and a spin that you undo doesn't count.
+
+For a new puzzle, run `./turntable play` without a train. It deals 7 carriages at the `medium`
+level, unless you choose a size with `-n` or a level with `--level`. An `easy` puzzle is at most
+three spins from sorted, and a `medium` one is fully shuffled. A `hard` one is shuffled with every
+carriage facing forward, so it always has a hurdle (see "Dealing to order"). Unless you give a
+`--seed`, the program names one on standard error, with which you can deal the same puzzle again.
+
+## The commands
+Besides `play`, there are commands that answer one question each. `./turntable --help` lists them.
 
 | To | Run |
 |-|-|
@@ -43,19 +74,11 @@ stands backward at its own place, as 4 does in `-2 -1 3 -4`. It takes the one ne
 passes over any that would waste a spin, as turning the 2 in `-3 -2 -1` would. So a hint needn't be
 the first spin that `solve` prints.
 
-An `easy` puzzle is at most three spins from sorted, and a `medium` one is fully shuffled. A `hard`
-one is shuffled with every carriage facing forward, so it always has a hurdle.
-
-The exit code is 1 if an attempt or a game leaves the train unsorted, 2 if the input is refused, and
-3 if the output couldn't be written, even if it's just the help. A reader that goes away, as `head`
-does, ends the program quietly by SIGPIPE (141). A message shows a word of a train or an attempt
-whole if it has up to 40 characters (Unicode code points), and otherwise as its first 40 and then
-`...`.
-
 ## Dealing to order
 In place of `--level`, `deal` and `play` take either or both of these:
 - `--fewest K` deals a puzzle whose minimum is exactly K spins.
-- `--obstacle none|hurdle|fortress` chooses what stands in the way, as `minimum --explain` counts it.
+- `--obstacle none|hurdle|fortress` chooses what stands in the way, as `minimum --explain` counts
+  it.
 
 A *hurdle* is a jumbled group of carriages that all face the same way, so it costs you an extra spin
 just to turn some of them around. A *fortress* is an odd number of hurdles, each guarded by another
@@ -71,6 +94,24 @@ such group that would take its place, which costs you one more spin on top of th
 With only one of the options, the seed chooses the other. Without `-n`, the size is the smallest,
 from 7 up, that can meet the request. An impossible request is refused, by a line that says what's
 allowed. The same options and `--seed` deal the same puzzle.
+
+## Input, messages and exit codes
+You can give a train as arguments or, except to `play`, on standard input. Separate its carriages,
+or several spins, with spaces, commas or lines.
+
+Put the train before `--spins`, and several spins in quotes. Spins without quotes can't be told from
+carriages, so `check` and `hint` refuse a carriage that follows `--spins SPINS` or `--spins=SPINS`,
+unless a lone `--` comes before it. Carriages may follow `--spins-file PATH`.
+
+One UTF-8 byte-order mark is skipped at the very start of a train on standard input, or of a spins
+file. A second mark there, or one anywhere else in them or in an argument, is refused.
+
+A message shows a word of a train or an attempt whole if it has up to 40 characters (Unicode code
+points), and otherwise as its first 40 and then `...`.
+
+The exit code is 1 if an attempt or a game leaves the train unsorted, 2 if the input is refused, and
+102 if memory runs out. A reader that goes away, as `head` does, ends the program quietly by SIGPIPE
+(141). If any other output couldn't be written, even if it's just the help, the exit code is 3.
 
 ## Speed
 These are mean times for a whole run on four cores, over the mix of trains in `bench/load.py`.
@@ -92,25 +133,41 @@ that's some 15 times slower takes over. Dealing to order takes linear time, and 
 for a million carriages.
 
 ## Limits
-- A train has at most a billion carriages, and `deal` goes up to that. It takes about 18 bytes of
-  memory for each carriage, so some 18 GB for a billion. Dealing that many to order can take 22 GB
-  and over three minutes.
-- Reading stops soon after the billion-and-first carriage, so a runaway pipe is refused in 4 GB.
+- A train has at most a billion carriages. Reading stops soon after the billion-and-first, so a
+  runaway pipe is refused in 4 GB.
+- `deal` takes about 20 bytes of memory for each carriage: 4 GB for 200 million, and 20.8 GB for a
+  billion. Dealing a billion to order can take 22 GB and over three minutes.
 - `minimum` takes about 9 bytes for each carriage. So does `show`, and so does refusing a missing or
   repeated carriage. `play` takes about 35. Drawing takes about 3 s for ten million carriages.
-- `solve` is only quick up to 32,766 carriages. It takes about 10 s for one more, and a minute and a
-  half for 100,000.
+- `solve` is only quick up to 32,766 carriages. A shuffled train takes about 10 s with one more, and
+  a minute and a half with 100,000. A long train is slow even if it needs few spins: a million
+  carriages and 3,000 spins take about 10 s.
+- At its default size of 17, `--obstacle fortress` deals only 8 different puzzles over 600 seeds. A
+  larger `-n` gives more.
+- A game slows with each spin. It takes about 1 s to answer 10,000 lines, and 8 s for 30,000.
 - A word may be of any length, so one that never ends is read until memory runs out.
 
+## Running the proofs and tests
+    $ stet prove --thorough
+    $ stet test --thorough --scripts
+
+The first command proves the claims. The second runs the tests, and then the scripts in test/, which
+try the built program. The scripts need `--thorough`, since only the optimized build is fast enough
+for their time limits. Each command takes a minute or two. One script needs 4 GB of memory, and
+test/memory.sh is skipped without GNU time. While you work, plain `stet test` takes seconds.
+
+Each module in src/ has its tests beside it, in a .tests file. Those in src/commands/ run whole
+commands, and have a file for each subject. To compare the speed of two builds, use bench/load.py.
+
 ## What's proved
-Three gaps apply to all of these rules:
+Three gaps apply to all of the rules below:
 - "The minimum" is the number that the graph gives. That nobody can do better is only tested.
 - They're about the answers that the program works out. That each command starts from the right
   train and spins, and puts the answer into the right words, is only tested, except where a rule
   says what's printed.
 - It isn't proved that the program always finishes, or that it never stops on a bug of its own.
 
-The rules:
+These rules are proved:
 - **Trains.** A list of 1 to a billion numbers is accepted as a train exactly when no carriage is
   missing or repeated, and the carriage that a refusal names really is missing or repeated. However
   a train was made or spun, it has every carriage once.
@@ -128,9 +185,9 @@ The rules:
   line, and where a long word is cut, are only tested.
 - **Writing.** A train or a list of spins that's written out reads back the same. That doesn't cover
   the drawings.
-- **Hints.** A train gets a hint exactly when it isn't sorted, and the spin is on the train. Up to 22
-  carriages, if any easy turn lowers the minimum by one, the hint is the frontmost that does. That
-  every hint lowers the minimum is checked on every call (see below).
+- **Hints.** A train gets a hint exactly when it isn't sorted, and the spin is on the train. Up to
+  22 carriages, if any easy turn lowers the minimum by one, the hint is the frontmost that does.
+  That every hint lowers the minimum is checked on every call (see below).
 - **Verdicts.** An attempt is called solved exactly when replaying it leaves the train sorted. The
   counts that the verdict prints are the right ones: the spins made, the minimum at the start, the
   minimum for the train that's left, and how far over the attempt is.
@@ -162,23 +219,23 @@ solution, hint or puzzle gets past them, but not that they never fail.
   for, and isn't sorted already.
 
 ## What's only tested
-- **That the graph's minimum is the true one,** and that the solver always finds its spin. Minimums,
-  solutions and hints all agree with exhaustive search on every train of up to 7 carriages. Longer
-  trains are compared with a slow model of the textbook's definitions, and with a dozen handmade
-  fortresses and near misses. For the smallest fortress, a search that knows nothing of hurdles
-  confirms that 15 spins can't do it.
-- **That the table has just the puzzles that exist,** and that each request in it gets dealt. The
-  table agrees with exhaustive search up to 5 carriages, and allows the handmade fortresses and
-  10,000 nested trains. Every request of up to 36 carriages is dealt and compared with the slow
-  model, and the ends of each range are dealt at a million. At 30 carriages, every request gets at
-  least 75 puzzles from 100 seeds.
-- That the fast code gives the very same numbers and spins as the plain versions that the tests keep,
+- **The graph's minimum is the true one,** and the solver always finds its spin. Minimums, solutions
+  and hints all agree with exhaustive search on every train of up to 7 carriages. Longer trains are
+  compared with a slow model of the textbook's definitions, and with a dozen handmade fortresses and
+  near misses. For the smallest fortress, a search that knows nothing of hurdles confirms that 15
+  spins can't do it.
+- **The table has just the puzzles that exist,** and each request in it gets dealt. The table agrees
+  with exhaustive search up to 5 carriages, and allows the handmade fortresses and 10,000 nested
+  trains. Every request of up to 36 carriages is dealt and compared with the slow model, and the
+  ends of each range are dealt at a million. At 30 carriages, every request gets at least 75 puzzles
+  from 100 seeds.
+- The fast code gives the very same numbers and spins as the plain versions that the tests keep,
   however many parts the work is split into.
-- That a longer train, or one with no easy turn that lowers its minimum, gets the solver's usual
-  spin as its hint. That a train gets the same hint from the command and at the prompt, however it
-  was reached.
-- That each command passes the right train and spins to the code above, and prints its answer.
-  That includes refusing spins without quotes.
-- The drawings, the other messages, the other exit codes, the levels and seeds, and the speed.
-- That `show`, and a refusal of a missing or repeated carriage, take at most half as much memory
-  again as `minimum` does. That's measured on four million carriages.
+- A longer train, or one with no easy turn that lowers its minimum, gets the solver's usual spin as
+  its hint. A train gets the same hint from the command and at the prompt, however it was reached.
+- Each command passes the right train and spins to the code above, and prints its answer. That
+  includes refusing spins without quotes.
+- `show`, and a refusal of a missing or repeated carriage, take at most half as much memory again as
+  `minimum` does. That's measured on four million carriages.
+- The drawings, the other messages, the other exit codes, the levels and seeds, and the speed are
+  only tested too.
