@@ -156,7 +156,7 @@ try the built program. The scripts need `--thorough`, since only the optimized b
 for their time limits. Each command takes a minute or two. One script needs 4 GB of memory, and
 test/memory.sh is skipped without GNU time. While you work, plain `stet test` takes seconds.
 
-Each module in src/ has its tests beside it, in a .tests file. Those in src/commands/ run whole
+A module's tests are beside it in src/, in a .tests file. Those in src/commands/ run whole
 commands, and have a file for each subject. To compare the speed of two builds, use bench/load.py.
 
 ## What's proved
